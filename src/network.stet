@@ -1,0 +1,79 @@
+// The lab's network, and the JSON file that describes it.
+//
+// A place is a station or a router. Places and links are known by number: the stations come first,
+// so a station's number is also its position in `allowances`.
+import json { Json }
+
+pub type Allowance = Int where it >= 0
+pub type MaxHops = Int where it >= 1
+
+type Name = Text where is_printable(it), "can't be blank or have control characters"
+
+fn is_printable(name: Str) -> Bool {
+  not name.is_blank() and not name.char_list().any(char => char.is_unsafe_to_print())
+}
+
+data NetworkFile is Json {
+  max_hops: MaxHops,
+  stations: List<StationEntry>,
+  routers: List<Name> = [],
+  links: List<LinkEntry>,
+}
+
+data StationEntry { name: Name, allowance: Allowance }
+data LinkEntry { name: Name, from: Name, to: Name }
+
+// A link carries probes both ways, so the order of its ends means nothing.
+pub data Link { name: Text, from: Size, to: Size }
+
+pub data Network {
+  max_hops: MaxHops,
+  places: List<Text>,
+  allowances: List<Allowance>,
+  links: List<Link>,
+}
+
+pub type Mistake =
+  | repeated_place(Text)
+  | repeated_link(Text)
+  | unknown_place(link: Text, place: Text)
+  | same_ends(Text)
+
+pub Mistake is Shown {
+  fn text(self) -> LogLine {
+    match self {
+      :repeated_place(name) => "more than one station or router is named {name}"
+      :repeated_link(name) => "more than one link is named {name}"
+      :unknown_place(link, place) =>
+        "link {link} ends at {place}, which isn't a station or a router"
+      :same_ends(link) => "link {link} has the same place at both ends"
+    }
+  }
+}
+
+pub fn Network.parse(source: [u8]) -> Network {
+  file = json.decode_strict<NetworkFile>(source)
+
+  var numbers = Map<Text, Size>()
+  for station in file.stations { add_place(edit numbers, station.name) }
+  for router in file.routers { add_place(edit numbers, router) }
+
+  var links = List<Link>(), link_names = Set<Text>()
+  for link in file.links {
+    if link_names.has(link.name) { fail Mistake.repeated_link(link.name) }
+    link_names.add(link.name)
+
+    from = numbers.get(link.from) else fail Mistake.unknown_place(link.name, link.from)
+    to = numbers.get(link.to) else fail Mistake.unknown_place(link.name, link.to)
+    if from == to { fail Mistake.same_ends(link.name) }
+    links.push(Link { name: link.name, from, to })
+  }
+
+  allowances = file.stations.map(station => station.allowance)
+  Network { max_hops: file.max_hops, places: numbers.keys(), allowances, links }
+}
+
+fn add_place(edit numbers: Map<Text, Size>, name: Str) {
+  if numbers.has(name) { fail Mistake.repeated_place(name) }
+  numbers.put(name, numbers.size)
+}
