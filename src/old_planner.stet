@@ -1,0 +1,45 @@
+// Runs the old Python module, legacy/probe_paths.py, and checks what it returns. old_planner.py
+// answers the port.
+import glue
+import ./network { Network }
+import ./probes { Probe, spare_allowances, within_allowances }
+
+// `selected` has positions in `paths`.
+pub data PythonAnswer { paths: List<Probe>, selected: List<Size> }
+
+pub port OldPlanner {
+  // Both stages are in one call, so that the paths only have to leave Python once.
+  list_and_select(network: Network) readonly -> PythonAnswer fails glue.LibraryError
+}
+
+// Every possible path, and the ones that the old module would have probed.
+pub data OldPlan { paths: List<Probe>, selection: List<Probe> }
+
+pub table WrongAnswer | message: LogLine {
+  false_path          | "it listed a path that the network doesn't have"
+  unlisted_path       | "it selected a path that it hadn't listed"
+  over_allowance      | "it gave a station more probes than its allowance"
+}
+
+pub fn run(network: Network) -> OldPlan {
+  claim if succeeds {
+    every path in result.paths { path.is_route_in(network) }
+  }
+
+  claim if succeeds {
+    every probe in result.selection { result.paths.has(probe) }
+  }
+
+  claim if succeeds { within_allowances(result.selection, network.allowances) }
+
+  PythonAnswer { paths, selected } = OldPlanner.list_and_select(network)
+  if not paths.all(path => path.is_route_in(network)) { fail WrongAnswer.false_path }
+  if selected.any(position => position >= paths.size) { fail WrongAnswer.unlisted_path }
+
+  selection = selected.map(position => paths[position])
+  if spare_allowances(selection, network.allowances).any(spare => spare < 0) {
+    fail WrongAnswer.over_allowance
+  }
+
+  OldPlan { paths, selection }
+}
