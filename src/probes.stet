@@ -4,6 +4,10 @@ import ./network { Allowance, Network }
 // A test packet that one station sends to another. It fails if any of its links has failed.
 pub data Probe { sender: Size, receiver: Size, links: List<Size> }
 
+pub spec fn Probe.crosses(self, link: Int) -> Bool {
+  any own in @links { own == link }
+}
+
 // Returns true if the probe follows the network's links from one station to another, visits no
 // place twice, and isn't too long.
 pub fn Probe.is_route_in(self, network: Network) -> Bool {

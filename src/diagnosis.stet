@@ -1,0 +1,97 @@
+// What a selection of probes reveals about a single failed link.
+//
+// A failure is known by its link's number. The number after the last link's, `link_count`, stands
+// for "no failure". No probe crosses it, so noticing a link's failure is the same as telling it
+// apart from that one.
+import ./probes { Probe }
+
+// The positions of the probes that fail, in rising order.
+pub type Signature = List<Size>
+
+pub spec fn signature_of(probes: [Probe], failure: Int) -> [Int] {
+  claim every at in result { 0 <= at < probes.size and probes[at].crosses(failure) }
+  claim every at, probe in probes {
+    if probe.crosses(failure) { result.has(at) }
+  }
+
+  last = probes.last() else return []
+  earlier = signature_of(probes[..probes.size - 1], failure)
+  if last.crosses(failure) { earlier + [probes.size - 1] } else { earlier }
+}
+
+pub spec fn tells_apart(probes: [Probe], a: Int, b: Int) -> Bool {
+  any probe in probes { probe.crosses(a) != probe.crosses(b) }
+}
+
+pub proof fn signatures_differ_if_told_apart(probes: [Probe], a: Int, b: Int) {
+  claim (signature_of(probes, a) != signature_of(probes, b)) == tells_apart(probes, a, b)
+
+  if probes.size > 0 {
+    signatures_differ_if_told_apart(probes[..probes.size - 1], a, b)
+  }
+}
+
+// Returns each failure's signature.
+pub fn signatures(probes: [Probe], link_count: Size) -> List<Signature> {
+  claim result.size == link_count + 1
+  claim every failure in 0..=link_count { result[failure] == signature_of(probes, failure) }
+
+  var found = List.filled(link_count + 1, Signature())
+  for at, probe in probes {
+    invariant found.size == link_count + 1
+    invariant every failure in 0..=link_count {
+      found[failure] == signature_of(probes[..at], failure)
+    }
+
+    spec before = found
+    for hop, link in probe.links {
+      invariant found.size == link_count + 1
+      invariant every failure in 0..=link_count {
+        found[failure]
+          == if any own in probe.links[..hop] { own == failure } {
+            before[failure] + [at]
+          } else {
+            before[failure]
+          }
+      }
+
+      found[link].push_unique(at)
+    }
+  }
+
+  found
+}
+
+// Maps each set of failed probes that can occur to the failures that cause it.
+pub fn suspect_table(probes: [Probe], link_count: Size) -> Map<Signature, List<Size>> {
+  // Whichever link fails, there's a row for the probes that then fail.
+  claim every failure in 0..=link_count {
+    any failed, suspects in result {
+      failed == signature_of(probes, failure) and suspects.has(failure)
+    }
+  }
+
+  // A row has only failures that would cause it.
+  claim every failed, suspects in result {
+    suspects.size > 0 and every failure in suspects {
+      failure <= link_count and signature_of(probes, failure) == failed
+    }
+  }
+
+  // Two failures share a row exactly when no probe tells them apart.
+  claim every _, suspects in result {
+    every a in suspects {
+      every b in 0..=link_count { suspects.has(b) == not tells_apart(probes, a, b) }
+    }
+  }
+
+  found = signatures(probes, link_count)
+  failures: List<Size> = List.filled_by(link_count + 1, failure => failure)
+  prove every a in 0..=link_count {
+    every b in 0..=link_count { (found[a] != found[b]) == tells_apart(probes, a, b) }
+  } by {
+    signatures_differ_if_told_apart(probes, a, b)
+  }
+
+  failures.group_by(failure => found[failure])
+}

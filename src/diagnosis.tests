@@ -1,0 +1,13 @@
+import ./samples { probe }
+
+test "links that share the same probes share a row" {
+  probes = [probe(0, 1, [0, 1, 2]), probe(0, 2, [0, 3])]
+  table = suspect_table(probes, 5)
+  expect table.keys() == [[0, 1], [0], [1], []]
+  expect table.values() == [[0], [1, 2], [3], [4, 5]]
+}
+
+test "with no probes, every link looks like no failure" {
+  expect suspect_table([], 2).values() == [[0, 1, 2]]
+  expect suspect_table([], 0).values() == [[0]]
+}
