@@ -95,3 +95,44 @@ pub fn suspect_table(probes: [Probe], link_count: Size) -> Map<Signature, List<S
 
   failures.group_by(failure => found[failure])
 }
+
+// `probes` can tell apart any two failures that `reference` can.
+pub spec fn keeps_apart(probes: [Probe], reference: [Probe], link_count: Int) -> Bool {
+  every a in 0..=link_count {
+    every b in 0..=link_count {
+      if tells_apart(reference, a, b) { tells_apart(probes, a, b) }
+    }
+  }
+}
+
+pub fn can_replace(probes: [Probe], reference: [Probe], link_count: Size) -> Bool {
+  claim result == keeps_apart(probes, reference, link_count)
+
+  ours = signatures(probes, link_count)
+  theirs = signatures(reference, link_count)
+  prove every a in 0..=link_count {
+    every b in 0..=link_count { (ours[a] != ours[b]) == tells_apart(probes, a, b) }
+  } by {
+    signatures_differ_if_told_apart(probes, a, b)
+  }
+
+  prove every a in 0..=link_count {
+    every b in 0..=link_count { (theirs[a] != theirs[b]) == tells_apart(reference, a, b) }
+  } by {
+    signatures_differ_if_told_apart(reference, a, b)
+  }
+
+  // Each failure has to look to `reference` like the first one that looks the same to `probes`.
+  var first_with = Map<Signature, Size>()
+  for failure in 0..link_count + 1 {
+    invariant every signature, first in first_with { first < failure and ours[first] == signature }
+    invariant every done in 0..failure {
+      first_with.get(ours[done]) is some(first) and theirs[first] == theirs[done]
+    }
+
+    first = first_with.get_or_insert(ours[failure], failure)
+    if theirs[first] != theirs[failure] { return false }
+  }
+
+  true
+}

@@ -1,0 +1,62 @@
+// Removes the probes that the others have made unnecessary.
+import ./diagnosis { can_replace, keeps_apart }
+import ./probes { Probe, within_allowances }
+
+spec fn only_one_tells_apart(probes: [Probe], at: Int, a: Int, b: Int) -> Bool {
+  every other, probe in probes { (probe.crosses(a) != probe.crosses(b)) == (other == at) }
+}
+
+// There are two failures that only the probe at this position tells apart.
+spec fn is_needed(probes: [Probe], at: Int, link_count: Int) -> Bool {
+  any a in 0..=link_count {
+    any b in 0..=link_count { only_one_tells_apart(probes, at, a, b) }
+  }
+}
+
+proof fn still_needed(probes: [Probe], others: [Probe], gone: Int, at: Int, link_count: Int) {
+  require 0 <= gone <= at < others.size, others == probes[..gone] + probes[gone + 1..]
+  require is_needed(probes, at + 1, link_count)
+  claim is_needed(others, at, link_count)
+
+  prove every a in 0..=link_count {
+    every b in 0..=link_count {
+      if only_one_tells_apart(probes, at + 1, a, b) { only_one_tells_apart(others, at, a, b) }
+    }
+  }
+}
+
+pub spec fn is_pruned(probes: [Probe], link_count: Int) -> Bool {
+  every at in 0..probes.size { is_needed(probes, at, link_count) }
+}
+
+pub fn prune(edit probes: List<Probe>, link_count: Size) {
+  claim keeps_apart(probes, old probes, link_count)
+  claim is_pruned(probes, link_count)
+  claim every probe in probes { (old probes).has(probe) }
+  claim every station: Int {
+    probes.count(probe => probe.sender == station)
+      <= (old probes).count(probe => probe.sender == station)
+  }
+
+  // Long probes cost the most, so they get the first chance to go. One pass is enough, since a
+  // probe that's needed is still needed after others have gone.
+  probes.sort_by(probe => probe.links.size)
+  for at in reverse 0..probes.size {
+    invariant at <= probes.size
+    invariant keeps_apart(probes, old probes, link_count)
+    invariant every later in at..probes.size { is_needed(probes, later, link_count) }
+    invariant every probe in probes { (old probes).has(probe) }
+    invariant every station: Int {
+      probes.count(probe => probe.sender == station)
+        <= (old probes).count(probe => probe.sender == station)
+    }
+
+    var others = probes
+    others.remove(at)
+    prove every later in at..others.size { is_needed(others, later, link_count) } by {
+      still_needed(probes, others, at, later, link_count)
+    }
+
+    if can_replace(others, probes, link_count) { probes = others }
+  }
+}

@@ -1,0 +1,20 @@
+import ./samples { probe }
+
+fn pruned(take probes: List<Probe>, link_count: Size) -> List<Probe> {
+  prune(edit probes, link_count)
+  probes
+}
+
+test "the longest probe that isn't needed goes first" {
+  singles = [probe(0, 1, [0]), probe(0, 1, [1])]
+  expect pruned([singles[0], probe(0, 1, [0, 1]), singles[1]], 2) == singles
+}
+
+test "of two probes over the same links, one stays" {
+  expect pruned([probe(0, 1, [0, 1]), probe(1, 0, [1, 0])], 2) == [probe(0, 1, [0, 1])]
+}
+
+test "the only probe that would notice a failure stays" {
+  expect pruned([probe(0, 1, [0])], 1).size == 1
+  expect pruned([], 1).is_empty()
+}
