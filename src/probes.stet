@@ -43,3 +43,5 @@ pub fn spare_allowances(probes: [Probe], allowances: [Allowance]) -> List<Int> {
     allowances[station] - probes.count(probe => probe.sender == station)
   })
 }
+
+pub fn hop_count(probes: [Probe]) -> Int { probes.sum(probe => probe.links.size) }

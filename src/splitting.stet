@@ -54,7 +54,7 @@ fn best_path(paths: [Probe], take groups: Groups, spare: [Int]) -> Size? {
 pub fn split(edit probes: List<Probe>, paths: [Probe], allowances: [Allowance], link_count: Size) {
   proved require within_allowances(probes, allowances)
   claim within_allowances(probes, allowances)
-  claim every probe in old probes { probes.has(probe) }
+  claim probes.size >= (old probes).size and probes[..(old probes).size] == old probes
   claim every probe in probes { (old probes).has(probe) or paths.has(probe) }
 
   var spare = spare_allowances(probes, allowances)

@@ -1,0 +1,52 @@
+// The new selection stage: repeated splitting, followed by pruning.
+import ./diagnosis { can_replace, keeps_apart, suspect_table }
+import ./network { Network }
+import ./old_planner { OldPlan }
+import ./probes { Probe, hop_count, within_allowances }
+import ./pruning { is_pruned, prune }
+import ./splitting { split }
+
+pub fn select(network: Network, old_plan: OldPlan) -> List<Probe> {
+  proved require within_allowances(old_plan.selection, network.allowances)
+  proved require every probe in old_plan.selection { old_plan.paths.has(probe) }
+  claim keeps_apart(result, old_plan.selection, network.links.size)
+  claim within_allowances(result, network.allowances)
+  claim every probe in result { old_plan.paths.has(probe) }
+  claim is_pruned(result, network.links.size)
+
+  // Splitting from nothing usually does best, but it can spend an allowance that was needed to
+  // tell some pair apart. Starting from the old selection can't lose a pair, so there's always an
+  // answer.
+  link_count = network.links.size
+  fresh = refine([], old_plan.paths, network)
+  inherited = refine(old_plan.selection, old_plan.paths, network)
+  is_safe = can_replace(fresh, old_plan.selection, link_count)
+  if is_safe and rank(fresh, link_count) >= rank(inherited, link_count) { fresh } else { inherited }
+}
+
+// Pruning frees allowance, which may pay for another split, so the two take turns until nothing
+// more can be split. That ends, because every split adds a group and pruning merges none.
+fn refine(start: [Probe], paths: [Probe], network: Network) -> List<Probe> {
+  proved require within_allowances(start, network.allowances)
+  claim keeps_apart(result, start, network.links.size)
+  claim within_allowances(result, network.allowances)
+  claim every probe in result { start.has(probe) or paths.has(probe) }
+  claim is_pruned(result, network.links.size)
+
+  var probes = copy start
+  loop {
+    invariant keeps_apart(probes, start, network.links.size)
+    invariant within_allowances(probes, network.allowances)
+    invariant every probe in probes { start.has(probe) or paths.has(probe) }
+
+    prune(edit probes, network.links.size)
+    pruned_size = probes.size
+    split(edit probes, paths, network.allowances, network.links.size)
+    if probes.size == pruned_size { return probes }
+  }
+}
+
+// Higher is better: more failures told apart, then fewer probes, and then fewer hops.
+fn rank(probes: [Probe], link_count: Size) -> (Int, Int, Int) {
+  (suspect_table(probes, link_count).size, -probes.size, -hop_count(probes))
+}
