@@ -11,6 +11,10 @@ pub spec fn Probe.crosses(self, link: Int) -> Bool {
 // Returns true if the probe follows the network's links from one station to another, visits no
 // place twice, and isn't too long.
 pub fn Probe.is_route_in(self, network: Network) -> Bool {
+  claim if result {
+    every number in @links { number < network.links.size }
+  }
+
   if max(@sender, @receiver) >= network.allowances.size { return false }
   if not 1 <= @links.size <= network.max_hops { return false }
 

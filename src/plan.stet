@@ -1,0 +1,39 @@
+// Runs the old module and then the new selection. The claims here are the program's promises.
+import ./diagnosis { keeps_apart }
+import ./network { Network }
+import ./old_planner
+import ./probes { Probe, within_allowances }
+import ./pruning { is_pruned }
+import ./selection { select }
+
+pub data Plan { old_selection: List<Probe>, selection: List<Probe> }
+
+pub fn Plan.new(network: Network) -> Plan {
+  claim if succeeds {
+    keeps_apart(result.selection, result.old_selection, network.links.size)
+  }
+
+  claim if succeeds { within_allowances(result.selection, network.allowances) }
+  claim if succeeds {
+    every probe in result.selection { probe.is_route_in(network) }
+  }
+
+  claim if succeeds { is_pruned(result.selection, network.links.size) }
+
+  // No link that the lab was watching can now fail unnoticed.
+  claim if succeeds {
+    every link in 0..network.links.size {
+      if is_watched(result.old_selection, link) { is_watched(result.selection, link) }
+    }
+  }
+
+  old_plan = old_planner.run(network)
+  selection = select(network, old_plan)
+  prove not is_watched(old_plan.selection, network.links.size)
+  prove not is_watched(selection, network.links.size)
+  Plan { old_selection: old_plan.selection, selection }
+}
+
+spec fn is_watched(probes: [Probe], link: Int) -> Bool {
+  any probe in probes { probe.crosses(link) }
+}
