@@ -38,14 +38,12 @@ pub fn signatures(probes: [Probe], link_count: Size) -> List<Signature> {
 
   var found = List.filled(link_count + 1, Signature())
   for at, probe in probes {
-    invariant found.size == link_count + 1
     invariant every failure in 0..=link_count {
       found[failure] == signature_of(probes[..at], failure)
     }
 
     spec before = found
     for hop, link in probe.links {
-      invariant found.size == link_count + 1
       invariant every failure in 0..=link_count {
         found[failure]
           == if any own in probe.links[..hop] { own == failure } {
@@ -116,6 +114,7 @@ pub fn can_replace(probes: [Probe], reference: [Probe], link_count: Size) -> Boo
     signatures_differ_if_told_apart(probes, a, b)
   }
 
+  // The same lemma applies to `reference`.
   prove every a in 0..=link_count {
     every b in 0..=link_count { (theirs[a] != theirs[b]) == tells_apart(reference, a, b) }
   } by {

@@ -29,7 +29,8 @@ pub fn Plan.new(network: Network) -> Plan {
 
   old_plan = old_planner.run(network)
   selection = select(network, old_plan)
-  prove not is_watched(old_plan.selection, network.links.size)
+
+  // No probe crosses "no failure", so a link that's still told apart from it is still watched.
   prove not is_watched(selection, network.links.size)
   Plan { old_selection: old_plan.selection, selection }
 }

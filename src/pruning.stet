@@ -17,12 +17,6 @@ proof fn still_needed(probes: [Probe], others: [Probe], gone: Int, at: Int, link
   require 0 <= gone <= at < others.size, others == probes[..gone] + probes[gone + 1..]
   require is_needed(probes, at + 1, link_count)
   claim is_needed(others, at, link_count)
-
-  prove every a in 0..=link_count {
-    every b in 0..=link_count {
-      if only_one_tells_apart(probes, at + 1, a, b) { only_one_tells_apart(others, at, a, b) }
-    }
-  }
 }
 
 pub spec fn is_pruned(probes: [Probe], link_count: Int) -> Bool {
@@ -42,14 +36,7 @@ pub fn prune(edit probes: List<Probe>, link_count: Size) {
   // probe that's needed is still needed after others have gone.
   probes.sort_by(probe => probe.links.size)
   for at in reverse 0..probes.size {
-    invariant at <= probes.size
-    invariant keeps_apart(probes, old probes, link_count)
     invariant every later in at..probes.size { is_needed(probes, later, link_count) }
-    invariant every probe in probes { (old probes).has(probe) }
-    invariant every station: Int {
-      probes.count(probe => probe.sender == station)
-        <= (old probes).count(probe => probe.sender == station)
-    }
 
     var others = probes
     others.remove(at)

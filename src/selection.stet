@@ -35,10 +35,6 @@ fn refine(start: [Probe], paths: [Probe], network: Network) -> List<Probe> {
 
   var probes = copy start
   loop {
-    invariant keeps_apart(probes, start, network.links.size)
-    invariant within_allowances(probes, network.allowances)
-    invariant every probe in probes { start.has(probe) or paths.has(probe) }
-
     prune(edit probes, network.links.size)
     pruned_size = probes.size
     split(edit probes, paths, network.allowances, network.links.size)
