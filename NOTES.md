@@ -24,3 +24,14 @@ SPEC.md is silent on these. Each has the answer that the program uses today.
 5. Every probe follows real links from one station to another.
 6. No probe is wasted: without any one of them, two failures would look alike that now don't.
 7. The new selection never has more probes than the old one unless it tells more failures apart.
+
+## Other rules
+- Stations and routers share one set of names, and links have another. A name can't be repeated in
+  its set, be blank or have control characters. Names are compared exactly as they're written.
+- Two links may join the same places, but a link can't join a place to itself.
+- A field that the network's file doesn't define is refused.
+- Of two safe selections, the one with more rows in its table wins, then the one with fewer probes,
+  and then the one with fewer hops.
+- The same file always gives the same report. Probes are numbered by sender and then by receiver, in
+  the order of the file's stations.
+- A name with a space, a comma, a colon or a double quote is printed in quotes, as in JSON.
