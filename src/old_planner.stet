@@ -21,7 +21,32 @@ pub table WrongAnswer | message: LogLine {
   over_allowance      | "it gave a station more probes than its allowance"
 }
 
+// These are the paths that the answer selects, in its order.
+pub spec fn PythonAnswer.selects(self, probes: [Probe]) -> Bool {
+  probes.size == @selected.size and every at, position in @selected {
+    position < @paths.size and probes[at] == @paths[position]
+  }
+}
+
+pub spec fn PythonAnswer.is_valid_for(self, network: Network) -> Bool {
+  (every path in @paths { path.is_route_in(network) })
+    and (every position in @selected { position < @paths.size })
+    and within_allowances(@selected.map(position => @paths[position]), network.allowances)
+}
+
 pub fn run(network: Network) -> OldPlan {
+  // The old module is asked once, about this network, and the result is what it answered.
+  claim OldPlanner.list_and_select.calls.size == 1
+  claim before OldPlanner.list_and_select(asked) { asked == network }
+  claim if succeeds {
+    last OldPlanner.list_and_select returned answer
+      and result.paths == answer.paths
+      and answer.selects(result.selection)
+  }
+
+  claim succeeds
+    == (last OldPlanner.list_and_select returned answer and answer.is_valid_for(network))
+
   claim if succeeds {
     every path in result.paths { path.is_route_in(network) }
   }

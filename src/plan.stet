@@ -1,7 +1,7 @@
 // Runs the old module and then the new selection. The claims here are the program's promises.
 import ./diagnosis { keeps_apart }
 import ./network { Network }
-import ./old_planner
+import ./old_planner { OldPlanner }
 import ./probes { Probe, within_allowances }
 import ./pruning { is_pruned }
 import ./selection { select }
@@ -9,6 +9,17 @@ import ./selection { select }
 pub data Plan { old_selection: List<Probe>, selection: List<Probe> }
 
 pub fn Plan.new(network: Network) -> Plan {
+  // The old module is asked once, about this network, and any valid answer leads to a plan.
+  claim OldPlanner.list_and_select.calls.size == 1
+  claim before OldPlanner.list_and_select(asked) { asked == network }
+  claim succeeds
+    == (last OldPlanner.list_and_select returned answer and answer.is_valid_for(network))
+
+  // The selection that the claims below compare with is the one that the old module made.
+  claim if succeeds {
+    last OldPlanner.list_and_select returned answer and answer.selects(result.old_selection)
+  }
+
   claim if succeeds {
     keeps_apart(result.selection, result.old_selection, network.links.size)
   }
