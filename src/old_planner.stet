@@ -29,7 +29,7 @@ pub spec fn PythonAnswer.selects(self, probes: [Probe]) -> Bool {
 }
 
 pub spec fn PythonAnswer.is_valid_for(self, network: Network) -> Bool {
-  (every path in @paths { path.is_route_in(network) })
+  (every path in @paths { path.is_possible_in(network) })
     and (every position in @selected { position < @paths.size })
     and within_allowances(@selected.map(position => @paths[position]), network.allowances)
 }
@@ -48,7 +48,7 @@ pub fn run(network: Network) -> OldPlan {
     == (last OldPlanner.list_and_select returned answer and answer.is_valid_for(network))
 
   claim if succeeds {
-    every path in result.paths { path.is_route_in(network) }
+    every path in result.paths { path.is_possible_in(network) }
   }
 
   claim if succeeds {

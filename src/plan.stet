@@ -1,5 +1,5 @@
 // Runs the old module and then the new selection. The claims here are the program's promises.
-import ./diagnosis { keeps_apart }
+import ./diagnosis { keeps_apart, tells_apart }
 import ./network { Network }
 import ./old_planner { OldPlanner }
 import ./probes { Probe, within_allowances }
@@ -26,7 +26,7 @@ pub fn Plan.new(network: Network) -> Plan {
 
   claim if succeeds { within_allowances(result.selection, network.allowances) }
   claim if succeeds {
-    every probe in result.selection { probe.is_route_in(network) }
+    every probe in result.selection { probe.is_possible_in(network) }
   }
 
   claim if succeeds { is_pruned(result.selection, network.links.size) }
@@ -42,7 +42,12 @@ pub fn Plan.new(network: Network) -> Plan {
   selection = select(network, old_plan)
 
   // No probe crosses "no failure", so a link that's still told apart from it is still watched.
-  prove not is_watched(selection, network.links.size)
+  spec no_failure = network.links.size
+  prove not is_watched(selection, no_failure) and not is_watched(old_plan.selection, no_failure)
+  prove every link in 0..no_failure {
+    if is_watched(old_plan.selection, link) { tells_apart(old_plan.selection, link, no_failure) }
+  }
+
   Plan { old_selection: old_plan.selection, selection }
 }
 

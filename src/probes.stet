@@ -8,18 +8,56 @@ pub spec fn Probe.crosses(self, link: Int) -> Bool {
   any own in @links { own == link }
 }
 
-// Returns true if the probe follows the network's links from one station to another, visits no
-// place twice, and isn't too long.
-pub fn Probe.is_route_in(self, network: Network) -> Bool {
-  claim if result {
-    every number in @links { number < network.links.size }
+// The network has a link with this number between the two places.
+spec fn joins(network: Network, number: Int, a: Int, b: Int) -> Bool {
+  network.links.get(number) is some(link)
+    and ((link.from == a and link.to == b) or (link.from == b and link.to == a))
+}
+
+// These places run from the sender to the receiver, and each link leads from one to the next.
+spec fn Probe.travels(self, stops: [Int], network: Network) -> Bool {
+  stops.size == @links.size + 1
+    and stops[0] == @sender
+    and stops[@links.size] == @receiver
+    and every hop, number in @links { joins(network, number, stops[hop], stops[hop + 1]) }
+}
+
+pub spec fn has_no_repeats(numbers: [Int]) -> Bool {
+  every later in 0..numbers.size {
+    every earlier in 0..later { numbers[earlier] != numbers[later] }
   }
+}
+
+// The probe follows the network's links from one station to another, visits no place twice, and
+// isn't too long.
+pub spec fn Probe.is_possible_in(self, network: Network) -> Bool {
+  @sender < network.allowances.size
+    and @receiver < network.allowances.size
+    and @sender != @receiver
+    and @links.size <= network.max_hops
+    and any stops: List<Size> { @travels(stops, network) and has_no_repeats(stops) }
+}
+
+pub fn Probe.is_route_in(self, network: Network) -> Bool {
+  claim result == @is_possible_in(network)
 
   if max(@sender, @receiver) >= network.allowances.size { return false }
   if not 1 <= @links.size <= network.max_hops { return false }
 
   var here = @sender, visited: List<Size> = [@sender]
-  for number in @links {
+  for hop, number in @links {
+    invariant visited.size == hop + 1 and visited[0] == @sender and visited[hop] == here
+    invariant has_no_repeats(visited)
+    invariant every done in 0..hop {
+      joins(network, @links[done], visited[done], visited[done + 1])
+    }
+
+    invariant every stops: List<Size> {
+      if @travels(stops, network) {
+        every at in 0..=hop { stops[at] == visited[at] }
+      }
+    }
+
     link = network.links.get(number) else return false
     if here != link.from and here != link.to { return false }
     here = if here == link.from { link.to } else { link.from }
