@@ -76,6 +76,12 @@ pub fn suspect_table(probes: [Probe], link_count: Size) -> Map<Signature, List<S
     }
   }
 
+  // It has each of them once, in order.
+  claim every failed, suspects in result {
+    suspects
+      == range_list(0, link_count + 1).filter(failure => signature_of(probes, failure) == failed)
+  }
+
   // Two failures share a row exactly when no probe tells them apart.
   claim every _, suspects in result {
     every a in suspects {
@@ -91,7 +97,19 @@ pub fn suspect_table(probes: [Probe], link_count: Size) -> Map<Signature, List<S
     signatures_differ_if_told_apart(probes, a, b)
   }
 
-  failures.group_by(failure => found[failure])
+  rows = failures.group_by(failure => found[failure])
+  prove failures == range_list(0, link_count + 1)
+  prove every failed, suspects in rows {
+    suspects == failures.filter(failure => signature_of(probes, failure) == failed)
+  } by {
+    filter_same(
+      failures,
+      failure => found[failure] == failed,
+      failure => signature_of(probes, failure) == failed,
+    )
+  }
+
+  rows
 }
 
 // `probes` can tell apart any two failures that `reference` can.

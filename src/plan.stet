@@ -5,6 +5,7 @@ import ./old_planner { OldPlanner }
 import ./probes { Probe, within_allowances }
 import ./pruning { is_pruned }
 import ./selection { select }
+import ./splitting { is_fully_split }
 
 pub data Plan { old_selection: List<Probe>, selection: List<Probe> }
 
@@ -30,6 +31,13 @@ pub fn Plan.new(network: Network) -> Plan {
   }
 
   claim if succeeds { is_pruned(result.selection, network.links.size) }
+
+  // Links are left ambiguous only if no station with allowance to spare has a path that splits
+  // them.
+  claim if succeeds {
+    last OldPlanner.list_and_select returned answer
+      and is_fully_split(result.selection, answer.paths, network.allowances, network.links.size)
+  }
 
   // No link that the lab was watching can now fail unnoticed.
   claim if succeeds {

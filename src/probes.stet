@@ -38,6 +38,16 @@ pub spec fn Probe.is_possible_in(self, network: Network) -> Bool {
     and any stops: List<Size> { @travels(stops, network) and has_no_repeats(stops) }
 }
 
+// The probe crosses only links that exist, and none of them twice.
+pub spec fn Probe.has_distinct_links(self, link_count: Int) -> Bool {
+  has_no_repeats(@links) and every link in @links { link < link_count }
+}
+
+pub proof fn routes_repeat_no_link(probe: Probe, network: Network) {
+  require probe.is_possible_in(network)
+  claim probe.has_distinct_links(network.links.size)
+}
+
 pub fn Probe.is_route_in(self, network: Network) -> Bool {
   claim result == @is_possible_in(network)
 

@@ -2,17 +2,19 @@
 import ./diagnosis { can_replace, keeps_apart, suspect_table }
 import ./network { Network }
 import ./old_planner { OldPlan }
-import ./probes { Probe, hop_count, within_allowances }
+import ./probes { Probe, hop_count, routes_repeat_no_link, within_allowances }
 import ./pruning { is_pruned, prune }
-import ./splitting { split }
+import ./splitting { is_fully_split, split }
 
 pub fn select(network: Network, old_plan: OldPlan) -> List<Probe> {
   proved require within_allowances(old_plan.selection, network.allowances)
   proved require every probe in old_plan.selection { old_plan.paths.has(probe) }
+  proved require every path in old_plan.paths { path.is_possible_in(network) }
   claim keeps_apart(result, old_plan.selection, network.links.size)
   claim within_allowances(result, network.allowances)
   claim every probe in result { old_plan.paths.has(probe) }
   claim is_pruned(result, network.links.size)
+  claim is_fully_split(result, old_plan.paths, network.allowances, network.links.size)
 
   // Splitting from nothing usually does best, but it can spend an allowance that was needed to
   // tell some pair apart. Starting from the old selection can't lose a pair, so there's always an
@@ -28,10 +30,16 @@ pub fn select(network: Network, old_plan: OldPlan) -> List<Probe> {
 // more can be split. That ends, because every split adds a group and pruning merges none.
 fn refine(start: [Probe], paths: [Probe], network: Network) -> List<Probe> {
   proved require within_allowances(start, network.allowances)
+  proved require every path in paths { path.is_possible_in(network) }
   claim keeps_apart(result, start, network.links.size)
   claim within_allowances(result, network.allowances)
   claim every probe in result { start.has(probe) or paths.has(probe) }
   claim is_pruned(result, network.links.size)
+  claim is_fully_split(result, paths, network.allowances, network.links.size)
+
+  prove every path in paths { path.has_distinct_links(network.links.size) } by {
+    routes_repeat_no_link(path, network)
+  }
 
   var probes = copy start
   loop {

@@ -1,17 +1,81 @@
 // Adds probes that split groups of look-alike failures, until no affordable path splits any.
-import ./diagnosis { suspect_table }
+part proofs/splitting
+
+import ./diagnosis { signature_of, suspect_table, tells_apart }
 import ./network { Allowance }
-import ./probes { Probe, spare_allowances, within_allowances }
+import ./probes { Probe, has_no_repeats, spare_allowances, within_allowances }
+
+// The path tells apart two failures that look alike to `probes`.
+pub spec fn splits(path: Probe, probes: [Probe], link_count: Int) -> Bool {
+  any a in 0..=link_count {
+    any b in 0..=link_count {
+      path.crosses(a) and not path.crosses(b) and not tells_apart(probes, a, b)
+    }
+  }
+}
+
+// No station with allowance to spare has a path that would tell any more failures apart.
+pub spec fn is_fully_split(
+  probes: [Probe],
+  paths: [Probe],
+  allowances: [Allowance],
+  link_count: Int,
+) -> Bool {
+  every path in paths {
+    if splits(path, probes, link_count) {
+      probes.count(probe => probe.sender == path.sender) == allowances.get(path.sender)
+    }
+  }
+}
 
 // The groups of failures that look alike. `crossed` is scratch space, and is all zeros between
 // calls.
 type Groups { group_of: List<Size>, sizes: List<Size>, crossed: List<Size> }
+  claim @crossed.size == @sizes.size and every count in @crossed { count == 0 }
+  claim every group in @group_of { group < @sizes.size }
+  claim every group, size in @sizes {
+    size == members_among(range_list(0, @group_of.size), @group_of, group)
+  }
 
 fn Groups.new(probes: [Probe], link_count: Size) -> Groups {
-  rows = suspect_table(probes, link_count).values()
+  claim result.describes(probes, link_count)
+
+  suspects = suspect_table(probes, link_count)
+  spec signatures = suspects.keys()
+  rows = suspects.values()
   var group_of = List<Size>.filled(link_count + 1, 0)
   for group, failures in rows {
-    for failure in failures { group_of[failure] = group }
+    invariant every done in 0..group {
+      every failure in rows[done] { group_of[failure] == done }
+    }
+
+    spec before = group_of
+    for at, failure in failures {
+      invariant every other in 0..=link_count {
+        group_of[other]
+          == if any done in 0..at { failures[done] == other } { group } else { before[other] }
+      }
+
+      group_of[failure] = group
+    }
+  }
+
+  prove every failure in 0..=link_count {
+    group_of[failure] < rows.size and rows[group_of[failure]].has(failure)
+  }
+
+  prove every failure in 0..=link_count {
+    signatures[group_of[failure]] == signature_of(probes, failure)
+  }
+
+  prove every group, row in rows {
+    row.size == members_among(range_list(0, link_count + 1), group_of, group)
+  } by {
+    count_same(
+      range_list(0, link_count + 1),
+      failure => signature_of(probes, failure) == signatures[group],
+      failure => is_member(failure, group_of, group),
+    )
   }
 
   Groups { group_of, sizes: rows.map(row => row.size), crossed: List.filled(rows.size, 0) }
@@ -20,10 +84,41 @@ fn Groups.new(probes: [Probe], link_count: Size) -> Groups {
 // Counts the pairs of look-alike failures that the path would tell apart. That's highest for a path
 // that cuts large groups in half.
 fn Groups.pairs_split_by(edit self, path: Probe) -> Int {
-  for link in path.links { @crossed[@group_of[link]] += 1 }
+  proved require path.has_distinct_links(@group_of.size)
+  claim (result > 0) == cuts_a_group(path, @group_of)
+  claim @group_of == old @group_of
+
+  for hop, link in path.links {
+    invariant every group, count in @crossed {
+      count == members_among(path.links[..hop], @group_of, group)
+    }
+
+    @crossed[@group_of[link]] += 1
+  }
+
+  spec counts = @crossed
+  prove every group, count in counts {
+    count <= @sizes[group] and (count < @sizes[group]) == misses_a_member(path, @group_of, group)
+  } by {
+    crossed_members(path, @group_of, group)
+  }
 
   var pairs = 0
-  for link in path.links {
+  for hop, link in path.links {
+    invariant every group, count in @crossed {
+      count
+        == if any done in 0..hop { @group_of[path.links[done]] == group } {
+          0
+        } else {
+          counts[group]
+        }
+    }
+
+    invariant pairs >= 0
+    invariant (pairs > 0) == any done in 0..hop {
+      misses_a_member(path, @group_of, @group_of[path.links[done]])
+    }
+
     group = @group_of[link]
     pairs += @crossed[group] * (@sizes[group] - @crossed[group])
     @crossed[group] = 0  // This also keeps the group from being counted twice.
@@ -35,10 +130,28 @@ fn Groups.pairs_split_by(edit self, path: Probe) -> Int {
 // Returns the affordable path that splits the most pairs, or none if none splits any. A tie goes to
 // the shorter path, then to the sender with more to spare, and then to the earlier path.
 fn best_path(paths: [Probe], take groups: Groups, spare: [Int]) -> Size? {
-  claim if result is some(at) { at < paths.size and spare[paths[at].sender] > 0 }
+  proved require every path in paths {
+    path.sender < spare.size and path.has_distinct_links(groups.group_of.size)
+  }
+
+  claim if result is some(at) {
+    at < paths.size and spare[paths[at].sender] > 0 and cuts_a_group(paths[at], old groups.group_of)
+  }
+
+  claim if result is none {
+    every path in paths {
+      spare[path.sender] <= 0 or not cuts_a_group(path, old groups.group_of)
+    }
+  }
 
   var best: Size? = none, best_rank = (0, 0, 0)
   for at, path in paths {
+    invariant if best is none {
+      best_rank.0 == 0 and every done in 0..at {
+        spare[paths[done].sender] <= 0 or not cuts_a_group(paths[done], groups.group_of)
+      }
+    }
+
     if spare[path.sender] <= 0 { continue }
     pairs = groups.pairs_split_by(path)
     rank = (pairs, -path.links.size, spare[path.sender])
@@ -53,7 +166,12 @@ fn best_path(paths: [Probe], take groups: Groups, spare: [Int]) -> Size? {
 
 pub fn split(edit probes: List<Probe>, paths: [Probe], allowances: [Allowance], link_count: Size) {
   proved require within_allowances(probes, allowances)
+  proved require every path in paths {
+    path.sender < allowances.size and path.has_distinct_links(link_count)
+  }
+
   claim within_allowances(probes, allowances)
+  claim is_fully_split(probes, paths, allowances, link_count)
   claim probes.size >= (old probes).size and probes[..(old probes).size] == old probes
   claim every probe in probes { (old probes).has(probe) or paths.has(probe) }
 
