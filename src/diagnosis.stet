@@ -3,6 +3,8 @@
 // A failure is known by its link's number. The number after the last link's, `link_count`, stands
 // for "no failure". No probe crosses it, so noticing a link's failure is the same as telling it
 // apart from that one.
+part proofs/diagnosis
+
 import ./probes { Probe }
 
 // The positions of the probes that fail, in rising order.
@@ -21,6 +23,18 @@ pub spec fn signature_of(probes: [Probe], failure: Int) -> [Int] {
 
 pub spec fn tells_apart(probes: [Probe], a: Int, b: Int) -> Bool {
   any probe in probes { probe.crosses(a) != probe.crosses(b) }
+}
+
+// No lower failure looks like this one.
+spec fn is_first_of_its_kind(probes: [Probe], failure: Int) -> Bool {
+  every lower in 0..failure { tells_apart(probes, lower, failure) }
+}
+
+// The number of different sets of failed probes that can occur.
+pub spec fn outcome_count(probes: [Probe], link_count: Size) -> Int {
+  claim 0 <= result <= link_count + 1
+
+  range_list(0, link_count + 1).count(failure => is_first_of_its_kind(probes, failure))
 }
 
 pub proof fn signatures_differ_if_told_apart(probes: [Probe], a: Int, b: Int) {
@@ -89,6 +103,8 @@ pub fn suspect_table(probes: [Probe], link_count: Size) -> Map<Signature, List<S
     }
   }
 
+  claim result.size == outcome_count(probes, link_count)
+
   found = signatures(probes, link_count)
   failures: List<Size> = List.filled_by(link_count + 1, failure => failure)
   prove every a in 0..=link_count {
@@ -109,6 +125,7 @@ pub fn suspect_table(probes: [Probe], link_count: Size) -> Map<Signature, List<S
     )
   }
 
+  proof one_row_for_each_outcome(probes, link_count, found, rows.keys())
   rows
 }
 
@@ -117,6 +134,15 @@ pub spec fn keeps_apart(probes: [Probe], reference: [Probe], link_count: Int) ->
   every a in 0..=link_count {
     every b in 0..=link_count {
       if tells_apart(reference, a, b) { tells_apart(probes, a, b) }
+    }
+  }
+}
+
+// `probes` tells apart two failures that look alike to `reference`.
+pub spec fn tells_more_apart(probes: [Probe], reference: [Probe], link_count: Int) -> Bool {
+  any a in 0..=link_count {
+    any b in 0..=link_count {
+      tells_apart(probes, a, b) and not tells_apart(reference, a, b)
     }
   }
 }

@@ -1,5 +1,5 @@
 // Runs the old module and then the new selection. The claims here are the program's promises.
-import ./diagnosis { keeps_apart, tells_apart }
+import ./diagnosis { keeps_apart, tells_apart, tells_more_apart }
 import ./network { Network }
 import ./old_planner { OldPlanner }
 import ./probes { Probe, within_allowances }
@@ -31,6 +31,11 @@ pub fn Plan.new(network: Network) -> Plan {
   }
 
   claim if succeeds { is_pruned(result.selection, network.links.size) }
+
+  // The lab never sends more probes than before without learning more.
+  claim if succeeds and result.selection.size > result.old_selection.size {
+    tells_more_apart(result.selection, result.old_selection, network.links.size)
+  }
 
   // Links are left ambiguous only if no station with allowance to spare has a path that splits
   // them.

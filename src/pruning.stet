@@ -26,6 +26,7 @@ pub spec fn is_pruned(probes: [Probe], link_count: Int) -> Bool {
 pub fn prune(edit probes: List<Probe>, link_count: Size) {
   claim keeps_apart(probes, old probes, link_count)
   claim is_pruned(probes, link_count)
+  claim probes.size <= (old probes).size
   claim every probe in probes { (old probes).has(probe) }
   claim every station: Int {
     probes.count(probe => probe.sender == station)

@@ -1,5 +1,7 @@
 // The new selection stage: repeated splitting, followed by pruning.
-import ./diagnosis { can_replace, keeps_apart, suspect_table }
+import ./diagnosis {
+  can_replace, keeps_apart, outcome_count, outcomes_grow, suspect_table, tells_more_apart,
+}
 import ./network { Network }
 import ./old_planner { OldPlan }
 import ./probes { Probe, hop_count, routes_repeat_no_link, within_allowances }
@@ -15,6 +17,9 @@ pub fn select(network: Network, old_plan: OldPlan) -> List<Probe> {
   claim every probe in result { old_plan.paths.has(probe) }
   claim is_pruned(result, network.links.size)
   claim is_fully_split(result, old_plan.paths, network.allowances, network.links.size)
+  claim if result.size > old_plan.selection.size {
+    tells_more_apart(result, old_plan.selection, network.links.size)
+  }
 
   // Splitting from nothing usually does best, but it can spend an allowance that was needed to
   // tell some pair apart. Starting from the old selection can't lose a pair, so there's always an
@@ -23,6 +28,14 @@ pub fn select(network: Network, old_plan: OldPlan) -> List<Probe> {
   fresh = refine([], old_plan.paths, network)
   inherited = refine(old_plan.selection, old_plan.paths, network)
   is_safe = can_replace(fresh, old_plan.selection, link_count)
+
+  // A fresh selection that tells nothing more apart can't win on its number of rows.
+  prove if not tells_more_apart(fresh, old_plan.selection, link_count) {
+    outcome_count(fresh, link_count) <= outcome_count(inherited, link_count)
+  } by {
+    outcomes_grow(inherited, fresh, link_count)
+  }
+
   if is_safe and rank(fresh, link_count) >= rank(inherited, link_count) { fresh } else { inherited }
 }
 
@@ -36,6 +49,7 @@ fn refine(start: [Probe], paths: [Probe], network: Network) -> List<Probe> {
   claim every probe in result { start.has(probe) or paths.has(probe) }
   claim is_pruned(result, network.links.size)
   claim is_fully_split(result, paths, network.allowances, network.links.size)
+  claim if result.size > start.size { tells_more_apart(result, start, network.links.size) }
 
   prove every path in paths { path.has_distinct_links(network.links.size) } by {
     routes_repeat_no_link(path, network)
@@ -43,6 +57,9 @@ fn refine(start: [Probe], paths: [Probe], network: Network) -> List<Probe> {
 
   var probes = copy start
   loop {
+    invariant keeps_apart(probes, start, network.links.size)
+    invariant probes.size <= start.size or tells_more_apart(probes, start, network.links.size)
+
     prune(edit probes, network.links.size)
     pruned_size = probes.size
     split(edit probes, paths, network.allowances, network.links.size)

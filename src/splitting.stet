@@ -1,7 +1,7 @@
 // Adds probes that split groups of look-alike failures, until no affordable path splits any.
 part proofs/splitting
 
-import ./diagnosis { signature_of, suspect_table, tells_apart }
+import ./diagnosis { signature_of, suspect_table, tells_apart, tells_more_apart }
 import ./network { Allowance }
 import ./probes { Probe, has_no_repeats, spare_allowances, within_allowances }
 
@@ -173,6 +173,7 @@ pub fn split(edit probes: List<Probe>, paths: [Probe], allowances: [Allowance], 
   claim within_allowances(probes, allowances)
   claim is_fully_split(probes, paths, allowances, link_count)
   claim probes.size >= (old probes).size and probes[..(old probes).size] == old probes
+  claim if probes.size > (old probes).size { tells_more_apart(probes, old probes, link_count) }
   claim every probe in probes { (old probes).has(probe) or paths.has(probe) }
 
   var spare = spare_allowances(probes, allowances)

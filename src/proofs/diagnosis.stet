@@ -1,0 +1,72 @@
+// Why the number of outcomes is the number of rows in the table, and shows which of two selections
+// tells more apart.
+part of diagnosis
+
+// Returns the lowest failure that looks like this one.
+spec fn first_look_alike(probes: [Probe], failure: Int) -> Int {
+  decreases max(failure, 0)
+  claim min(failure, 0) <= result <= failure
+  claim is_first_of_its_kind(probes, result) and not tells_apart(probes, result, failure)
+
+  if failure <= 0 { return failure }
+  earlier = range_list(0, failure).find_where(other => not tells_apart(probes, other, failure))
+    else return failure
+  first_look_alike(probes, earlier)
+}
+
+pub proof fn outcomes_grow(probes: [Probe], reference: [Probe], link_count: Size) {
+  require keeps_apart(probes, reference, link_count)
+  claim outcome_count(probes, link_count) >= outcome_count(reference, link_count)
+  claim (outcome_count(probes, link_count) > outcome_count(reference, link_count))
+    == tells_more_apart(probes, reference, link_count)
+
+  failures = range_list(0, link_count + 1)
+  gained = failures.count(
+    failure => is_first_of_its_kind(probes, failure)
+      and not is_first_of_its_kind(reference, failure)
+  )
+  prove every failure in failures {
+    if is_first_of_its_kind(reference, failure) { is_first_of_its_kind(probes, failure) }
+  }
+
+  prove outcome_count(probes, link_count) == outcome_count(reference, link_count) + gained
+  prove every a in 0..=link_count {
+    every b in 0..=link_count {
+      if tells_apart(probes, a, b) and not tells_apart(reference, a, b) { gained > 0 }
+    }
+  } by {
+    low = min(first_look_alike(probes, a), first_look_alike(probes, b))
+    high = max(first_look_alike(probes, a), first_look_alike(probes, b))
+    prove low < high and not tells_apart(reference, low, high)
+    prove is_first_of_its_kind(probes, failures[high])
+      and not is_first_of_its_kind(reference, failures[high])
+  }
+}
+
+proof fn one_row_for_each_outcome(
+  probes: [Probe],
+  link_count: Size,
+  found: [Signature],
+  keys: [Signature],
+) {
+  require found.size == link_count + 1, keys.all_distinct(key => key)
+  require every key in keys { found.has(key) }
+  require every signature in found { keys.has(signature) }
+  require every a in 0..=link_count {
+    every b in 0..=link_count { (found[a] != found[b]) == tells_apart(probes, a, b) }
+  }
+
+  claim keys.size == outcome_count(probes, link_count)
+
+  firsts = range_list(0, link_count + 1).filter(failure => is_first_of_its_kind(probes, failure))
+  prove firsts.all_distinct(failure => failure)
+  theirs = firsts.map(failure => found[failure])
+  prove every failure in 0..=link_count { theirs.has(found[failure]) } by {
+    first = first_look_alike(probes, failure)
+    prove range_list(0, link_count + 1)[first] == first
+    prove firsts.has(first)
+  }
+
+  pigeonhole(theirs, key => key, keys)
+  pigeonhole(keys, key => key, theirs)
+}
