@@ -12,6 +12,7 @@ pub fn select(network: Network, old_plan: OldPlan) -> List<Probe> {
   proved require within_allowances(old_plan.selection, network.allowances)
   proved require every probe in old_plan.selection { old_plan.paths.has(probe) }
   proved require every path in old_plan.paths { path.is_possible_in(network) }
+  claim terminates
   claim keeps_apart(result, old_plan.selection, network.links.size)
   claim within_allowances(result, network.allowances)
   claim every probe in result { old_plan.paths.has(probe) }
@@ -44,6 +45,7 @@ pub fn select(network: Network, old_plan: OldPlan) -> List<Probe> {
 fn refine(start: [Probe], paths: [Probe], network: Network) -> List<Probe> {
   proved require within_allowances(start, network.allowances)
   proved require every path in paths { path.is_possible_in(network) }
+  claim terminates
   claim keeps_apart(result, start, network.links.size)
   claim within_allowances(result, network.allowances)
   claim every probe in result { start.has(probe) or paths.has(probe) }
@@ -57,13 +59,16 @@ fn refine(start: [Probe], paths: [Probe], network: Network) -> List<Probe> {
 
   var probes = copy start
   loop {
+    decreases network.links.size + 1 - outcome_count(probes, network.links.size)
     invariant keeps_apart(probes, start, network.links.size)
     invariant probes.size <= start.size or tells_more_apart(probes, start, network.links.size)
 
+    spec before = probes
     prune(edit probes, network.links.size)
     pruned_size = probes.size
     split(edit probes, paths, network.allowances, network.links.size)
     if probes.size == pruned_size { return probes }
+    proof outcomes_grow(probes, before, network.links.size)
   }
 }
 

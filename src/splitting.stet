@@ -1,7 +1,9 @@
 // Adds probes that split groups of look-alike failures, until no affordable path splits any.
 part proofs/splitting
 
-import ./diagnosis { signature_of, suspect_table, tells_apart, tells_more_apart }
+import ./diagnosis {
+  outcome_count, outcomes_grow, signature_of, suspect_table, tells_apart, tells_more_apart,
+}
 import ./network { Allowance }
 import ./probes { Probe, has_no_repeats, spare_allowances, within_allowances }
 
@@ -170,6 +172,7 @@ pub fn split(edit probes: List<Probe>, paths: [Probe], allowances: [Allowance], 
     path.sender < allowances.size and path.has_distinct_links(link_count)
   }
 
+  claim terminates
   claim within_allowances(probes, allowances)
   claim is_fully_split(probes, paths, allowances, link_count)
   claim probes.size >= (old probes).size and probes[..(old probes).size] == old probes
@@ -178,7 +181,11 @@ pub fn split(edit probes: List<Probe>, paths: [Probe], allowances: [Allowance], 
 
   var spare = spare_allowances(probes, allowances)
   while best_path(paths, Groups(probes, link_count), spare) is some(at) {
+    decreases link_count + 1 - outcome_count(probes, link_count)
+
+    spec before = probes
     spare[paths[at].sender] -= 1
     probes.push(paths[at])
+    proof a_split_adds_an_outcome(probes, before, paths[at], link_count)
   }
 }

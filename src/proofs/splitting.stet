@@ -56,3 +56,12 @@ proof fn members_add_up(links: [Int], group_of: [Size], group: Int) {
     )
   }
 }
+
+proof fn a_split_adds_an_outcome(after: [Probe], before: [Probe], path: Probe, link_count: Size) {
+  require after == before + [path], splits(path, before, link_count)
+  claim outcome_count(after, link_count) > outcome_count(before, link_count)
+
+  prove after[before.size] == path
+
+  outcomes_grow(after, before, link_count)
+}
