@@ -1,0 +1,142 @@
+"""Runs the built program on a network, and checks the rules in NOTES.md from what it prints.
+
+`allowances` maps each station's name to its allowance, and `links` each link's name to its ends.
+"""
+
+import json
+import os
+import pathlib
+import re
+import subprocess
+import sys
+from collections import Counter, defaultdict
+
+sys.path.insert(0, str(pathlib.Path(__file__).resolve().parent.parent / "legacy"))
+import probe_paths
+
+NO_FAILURE = None
+NAME = r'(?:"(?:[^"\\]|\\.)*"|[^\s,:"]+)'
+SUSPECT = f"(?:no failure|{NAME})"
+PROBE_LINE = rf"(\d+)  +({NAME})  +({NAME})  +({NAME}(?:, {NAME})*)"
+TABLE_LINE = rf"(none|\d+(?:, \d+)*) -> (ambiguous: )?({SUSPECT}(?:, {SUSPECT})*)"
+
+
+def run(allowances, links, max_hops):
+    network = {
+        "max_hops": max_hops,
+        "stations": [{"name": name, "allowance": count} for name, count in allowances.items()],
+        "routers": sorted({end for ends in links.values() for end in ends} - set(allowances)),
+        "links": [{"name": name, "from": a, "to": b} for name, (a, b) in links.items()],
+    }
+    return subprocess.check_output(
+        [os.environ["PROGRAM"], "-"], input=json.dumps(network), encoding="utf-8"
+    )
+
+
+def fields(pattern, line):
+    match = re.fullmatch(pattern, line)
+    assert match, line
+    return match.groups()
+
+
+def read_name(label):
+    if label == "no failure":
+        return NO_FAILURE
+    return json.loads(label) if label.startswith('"') else label
+
+
+def read_probes(lines):
+    probes = []
+    for expected_number, line in enumerate(lines, 1):
+        number, sender, receiver, route = fields(PROBE_LINE, line)
+        assert int(number) == expected_number, line
+        names = [read_name(label) for label in re.findall(NAME, route)]
+        probes.append(probe_paths.Path(read_name(sender), read_name(receiver), names))
+    return probes
+
+
+def read_table(lines):
+    table = {}
+    for line in lines:
+        failed, warning, suspects = fields(TABLE_LINE, line)
+        numbers = () if failed == "none" else tuple(map(int, failed.split(", ")))
+        names = [read_name(label) for label in re.findall(SUSPECT, suspects)]
+        assert bool(warning) == (len(names) > 1), line
+        assert numbers not in table and len(set(names)) == len(names), line
+        table[numbers] = set(names)
+    return table
+
+
+def table_of(routes, links):
+    """Maps the numbers of the failed probes to the failures that would cause them."""
+    table = defaultdict(set, {(): {NO_FAILURE}})
+    for link in links:
+        table[tuple(at for at, route in enumerate(routes, 1) if link in route)].add(link)
+    return table
+
+
+def row_keys(table):
+    return {name: numbers for numbers, row in table.items() for name in row}
+
+
+def cost_of(routes, links):
+    table = table_of(routes, links)
+    pinpointed = sum(len(row) == 1 and NO_FAILURE not in row for row in table.values())
+    return f"{len(routes)} {sum(map(len, routes))} {pinpointed} of {len(links)}"
+
+
+def check_route(probe, allowances, links, max_hops):
+    places = [probe.sender]
+    for link in probe.links:
+        (there,) = set(links[link]) - {places[-1]}
+        places.append(there)
+    assert places[-1] == probe.receiver and {probe.sender, probe.receiver} <= set(allowances), probe
+    assert len(set(places)) == len(places) and len(probe.links) <= max_hops, probe
+
+
+def check(allowances, links, max_hops):
+    """Returns the number of probes in the old selection and in the new one."""
+    sections = run(allowances, links, max_hops).split("\n\n")
+    probe_lines, table_lines, cost_lines = [section.splitlines()[1:] for section in sections]
+    probes, table = read_probes(probe_lines), read_table(table_lines)
+    routes = [probe.links for probe in probes]
+
+    stations, link_names = list(allowances), list(links)
+    paths = probe_paths.list_paths(stations, list(links.values()), max_hops)
+    selected = probe_paths.select_in_order(paths, len(links), allowances)
+    old_routes = [[link_names[link] for link in paths[at].links] for at in selected]
+    old_table = table_of(old_routes, links)
+
+    # Rules 1 and 2: the failures that share a row shared one before.
+    old_key_of = row_keys(old_table)
+    assert all(len({old_key_of[name] for name in row}) == 1 for row in table.values())
+
+    # Rules 3, 4 and 5.
+    sent = Counter(probe.sender for probe in probes)
+    assert all(count <= allowances[sender] for sender, count in sent.items())
+    assert table == table_of(routes, links)
+    for probe in probes:
+        check_route(probe, allowances, links, max_hops)
+
+    # Rule 6: for each probe, there are two rows that differ only by its number.
+    needed = {
+        key[at] for key in table for at in range(len(key)) if key[:at] + key[at + 1 :] in table
+    }
+    assert len(needed) == len(probes)
+
+    # Rule 7.
+    assert len(routes) <= len(old_routes) or len(table) > len(old_table)
+
+    # A path that's still affordable crosses all of a row's failures, or none of them.
+    key_of = row_keys(table)
+    for path in paths:
+        if sent[path.sender] < allowances[path.sender]:
+            crossed = {link_names[link] for link in path.links}
+            assert all(table[key_of[name]] <= crossed for name in crossed), path
+
+    order = [(stations.index(probe.sender), stations.index(probe.receiver)) for probe in probes]
+    assert order == sorted(order)
+
+    costs = [" ".join(line.split()) for line in cost_lines]
+    assert costs == [f"old {cost_of(old_routes, links)}", f"new {cost_of(routes, links)}"], costs
+    return len(old_routes), len(routes)

@@ -1,0 +1,28 @@
+#!/usr/bin/env python3
+"""Checks the printed reports of many small networks, whose names are easy to misread."""
+
+import random
+
+from read_back import check, run
+
+NAMES = [
+    *["a", "A", "b", "a b", " a", "a ", "a  b", "a,b", "a, b", "a:"],
+    *['"a"', '"', "\\", '\\"', "a \\"],
+    *["no", "failure", "no failure", "none", "ambiguous:", "ambiguous: a"],
+    *["->", "1 -> a", "1", "1, 2"],
+    *["Ñuble", "N\u0303uble", "Punta Arenas", "O'Higgins", "東京", "🛰"],
+]
+
+for seed in range(150):
+    rng = random.Random(seed)
+    places = rng.sample(NAMES, rng.randint(2, 8))
+    allowances = {name: rng.randrange(4) for name in places[rng.randrange(3) :]}
+    links = {name: rng.sample(places, 2) for name in rng.sample(NAMES, rng.randrange(14))}
+    network = allowances, links, rng.randint(1, 5)
+    try:
+        check(*network)
+        if seed % 10 == 0:
+            assert run(*network) == run(*network)
+    except Exception as error:
+        error.add_note(f"The network was {network}")
+        raise
