@@ -34,4 +34,5 @@ SPEC.md is silent on these. Each has the answer that the program uses today.
   and then the one with fewer hops.
 - The same file always gives the same report. Probes are numbered by sender and then by receiver, in
   the order of the file's stations.
-- A name with a space, a comma, a colon or a double quote is printed in quotes, as in JSON.
+- A name with a comma, a colon, a double quote or any kind of space, such as a no-break one, is
+  printed in quotes, as in JSON.

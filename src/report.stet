@@ -58,9 +58,9 @@ fn failure_label(network: Network, failure: Size) -> Text {
   if failure == network.links.size { "no failure" } else { label(network.links[failure].name) }
 }
 
-const separators = ascii_set(" ,:\"")
+fn is_separator(char: Char) -> Bool { char.is_space() or char is ',' | ':' | '"' }
 
 // Quotes a name that could be read as two names, or as the report's own words.
 fn label(name: Str) -> Text {
-  if name.find_in(separators) is none { name } else { json.quote(name) }
+  if name.char_list().any(is_separator) { json.quote(name) } else { name }
 }

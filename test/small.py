@@ -10,6 +10,7 @@ NAMES = [
     *['"a"', '"', "\\", '\\"', "a \\"],
     *["no", "failure", "no failure", "none", "ambiguous:", "ambiguous: a"],
     *["->", "1 -> a", "1", "1, 2"],
+    *["no\u00a0failure", "a\u2003b", "a\u3000"],
     *["Ñuble", "N\u0303uble", "Punta Arenas", "O'Higgins", "東京", "🛰"],
 ]
 
