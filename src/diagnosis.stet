@@ -5,7 +5,7 @@
 // apart from that one.
 part proofs/diagnosis
 
-import ./probes { Probe }
+import ./probes { Probe, has_no_repeats }
 
 // The positions of the probes that fail, in rising order.
 pub type Signature = List<Size>
@@ -91,6 +91,7 @@ pub fn suspect_table(probes: [Probe], link_count: Size) -> Map<Signature, List<S
   }
 
   // It has each of them once, in order.
+  claim every _, suspects in result { has_no_repeats(suspects) }
   claim every failed, suspects in result {
     suspects
       == range_list(0, link_count + 1).filter(failure => signature_of(probes, failure) == failed)

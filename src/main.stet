@@ -18,6 +18,21 @@ data Options {
 Options is cli.Cli { network as "NETWORK" }
 
 fn main() -> u8 {
+  // The plan is made for the network that was read, and what's written is that plan's report.
+  claim before Network.parse(source) { last io.Reader.read_all returned input and source == input }
+  claim before Plan.new(network) { last Network.parse returned parsed and network == parsed }
+  claim before io.write_stdout(output) {
+    any Plan.new(network) returned plan {
+      output == report.write(network, plan.old_selection, plan.selection)
+    }
+  }
+
+  claim io.write_stdout.calls.size <= 1
+
+  // Once the command line is accepted, it exits with 0 only if the report was written.
+  claim if result == 0 { cli.read failed _ or io.write_stdout returned _ }
+  claim never uses Stdout except [io.write_stdout, cli.read, cli.report]
+
   options = cli.read<Options>("probes") catch e { return cli.report(e) }
   source = io.reader_or_stdin(options.network.path()).read_all() catch e {
     return io.report(2, "probes: {e}")

@@ -1,23 +1,53 @@
 // Writes the probe list, the table of suspects and both costs, as text.
 import json
 import unicode
-import ./diagnosis { suspect_table }
+import ./diagnosis { Signature, outcome_count, signature_of, suspect_table, tells_apart }
 import ./network { Network }
-import ./probes { Probe, hop_count }
+import ./probes { Probe, has_no_repeats, hop_count }
 
 pub fn write(network: Network, old_selection: [Probe], selection: [Probe]) -> Text {
   // The table refers to probes by their numbers, so both have to use this one order.
-  listed = selection.sorted_by(probe => (probe.sender, probe.receiver))
+  claim result
+    == probe_list(network, in_listed_order(selection))
+      + "\n"
+      + suspects(network, in_listed_order(selection))
+      + "\n"
+      + costs(network, old_selection, selection)
+
+  listed = in_listed_order(selection)
   sections = [
     probe_list(network, listed),
     suspects(network, listed),
-    costs(network, old_selection, listed),
+    costs(network, old_selection, selection),
   ]
 
   sections.join("\n")
 }
 
+fn in_listed_order(probes: [Probe]) -> List<Probe> {
+  claim is_permutation(result, probes)
+
+  probes.sorted_by(probe => (probe.sender, probe.receiver))
+}
+
 fn probe_list(network: Network, probes: [Probe]) -> Text {
+  claim result == unicode.format_table(probe_cells(network, probes), [])
+
+  unicode.format_table(probe_cells(network, probes), [])
+}
+
+fn probe_cells(network: Network, probes: [Probe]) -> List<List<Text>> {
+  // Below the header, each probe has one line, and their numbers count from 1.
+  claim result.size == probes.size + 1
+  claim every number in 1..=probes.size {
+    probe = probes[number - 1]
+    result[number] is [digits, sender, receiver, links]
+      and parsed_int(digits) == number
+      and sender == label(network.places[probe.sender])
+      and receiver == label(network.places[probe.receiver])
+      and links == probe.links.map(link => label(network.links[link].name)).join(", ")
+  }
+
   var rows: List<List<Text>> = [["probe", "sender", "receiver", "links"]]
   for at, probe in probes {
     sender = label(network.places[probe.sender])
@@ -26,19 +56,83 @@ fn probe_list(network: Network, probes: [Probe]) -> Text {
     rows.push(["{at + 1}", sender, receiver, links.join(", ")])
   }
 
-  unicode.format_table(rows, [])
+  rows
 }
 
-fn suspects(network: Network, probes: [Probe]) -> Text {
-  var text = "failed probes -> suspect links\n"
-  for row in suspect_table(probes, network.links.size).entry_list().sorted_by(row => row.key) {
-    failed = if row.key.is_empty() { "none" } else { row.key.map(at => "{at + 1}").join(", ") }
-    warning = if row.value.size > 1 { "ambiguous: " } else { "" }
-    names = row.value.map(failure => failure_label(network, failure))
-    text.add("{failed} -> {warning}{names.join(", ")}\n")
+// `failed` has the probes' numbers as the list prints them.
+data Row { failed: List<Int>, failures: List<Size> }
+
+// These are the printed numbers of the probes that cross the link, and of no others.
+spec fn are_failed_by(numbers: [Int], probes: [Probe], failure: Int) -> Bool {
+  (every number in numbers { 1 <= number <= probes.size }) and every number in 1..=probes.size {
+    numbers.has(number) == probes[number - 1].crosses(failure)
+  }
+}
+
+proof fn numbering_keeps_the_probes(signature: Signature, probes: [Probe], failure: Int) {
+  require signature == signature_of(probes, failure)
+  claim are_failed_by(signature.map(at => at + 1), probes, failure)
+
+  numbers = signature.map(at => at + 1)
+  prove every index, at in signature { numbers[index] == at + 1 }
+}
+
+fn numbered_rows(probes: [Probe], link_count: Size) -> List<Row> {
+  claim every failure in 0..=link_count {
+    any row in result { row.failures.has(failure) }
   }
 
-  text
+  claim result.size == outcome_count(probes, link_count)
+  claim every row in result {
+    every failure in row.failures {
+      failure <= link_count and are_failed_by(row.failed, probes, failure)
+    }
+  }
+
+  claim every row in result {
+    every a in row.failures {
+      every b in 0..=link_count { row.failures.has(b) == not tells_apart(probes, a, b) }
+    }
+  }
+
+  claim every row in result { has_no_repeats(row.failures) }
+
+  entries = suspect_table(probes, link_count).entry_list().sorted_by(entry => entry.key)
+  prove every entry in entries {
+    every failure in entry.value { are_failed_by(entry.key.map(at => at + 1), probes, failure) }
+  } by {
+    numbering_keeps_the_probes(entry.key, probes, failure)
+  }
+
+  entries.map(entry => Row { failed: entry.key.map(at => at + 1), failures: entry.value })
+}
+
+const table_header = "failed probes -> suspect links\n"
+
+fn suspects(network: Network, probes: [Probe]) -> Text {
+  claim result
+    == table_header
+      + numbered_rows(probes, network.links.size).map(row => row.line(network)).join("")
+
+  lines = numbered_rows(probes, network.links.size).map(row => row.line(network))
+  table_header + lines.join("")
+}
+
+fn Row.line(self, network: Network) -> Text {
+  claim result
+    == (if @failed.is_empty() {
+      "none"
+    } else {
+      @failed.map(number => signed_decimal(number)).join(", ")
+    })
+      + (if @failures.size > 1 { " -> ambiguous: " } else { " -> " })
+      + @failures.map(failure => failure_label(network, failure)).join(", ")
+      + "\n"
+
+  failed = if @failed.is_empty() { "none" } else { @failed.map(number => "{number}").join(", ") }
+  warning = if @failures.size > 1 { "ambiguous: " } else { "" }
+  names = @failures.map(failure => failure_label(network, failure))
+  "{failed} -> {warning}{names.join(", ")}\n"
 }
 
 fn costs(network: Network, old_selection: [Probe], selection: [Probe]) -> Text {
