@@ -149,12 +149,43 @@ fn cost_row(title: Str, probes: [Probe], link_count: Size) -> List<Text> {
 }
 
 fn failure_label(network: Network, failure: Size) -> Text {
+  claim if failure < network.links.size { result == label(network.links[failure].name) }
+
+  // Whatever a link is named, its failure is never printed as no failure.
+  claim (result == "no failure") == (failure == network.links.size)
+
   if failure == network.links.size { "no failure" } else { label(network.links[failure].name) }
 }
 
 fn is_separator(char: Char) -> Bool { char.is_space() or char is ',' | ':' | '"' }
 
+spec fn is_one_word(text: [u8]) -> Bool {
+  every byte in text { byte is not (' ' | ',' | ':' | '"') }
+}
+
+proof fn an_ascii_byte_is_a_char(text: Str, at: Int) {
+  require 0 <= at < text.size, text[at] < 128
+  claim utf8_chars(text).has(Int(text[at]))
+
+  utf8_chars_cut(text, at)
+  prove utf8_chars(text.bytes[at..])[0] == text[at]
+}
+
 // Quotes a name that could be read as two names, or as the report's own words.
 fn label(name: Str) -> Text {
+  // It's the name itself, with nothing that separates the report's parts, or its JSON string.
+  claim (result == name and is_one_word(result))
+    or (json.is_one_quoted_string(result) and json.text_at(result, 0) == name.bytes)
+
+  prove every at, byte in name.bytes {
+    if byte < 128 { utf8_chars(name).has(Int(byte)) }
+  } by {
+    an_ascii_byte_is_a_char(name, at)
+  }
+
   if name.char_list().any(is_separator) { json.quote(name) } else { name }
+}
+
+pub proof fn different_names_are_printed_differently(a: Str, b: Str) {
+  claim if a != b { label(a) != label(b) }
 }
