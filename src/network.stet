@@ -52,14 +52,54 @@ pub Mistake is Shown {
 }
 
 pub fn Network.parse(source: [u8]) -> Network {
-  file = json.decode_strict<NetworkFile>(source)
+  claim if succeeds {
+    result == Network.from_file(json.decode_strict<NetworkFile>(source))
+  }
+
+  Network.from_file(json.decode_strict<NetworkFile>(source))
+}
+
+spec fn Link.matches(self, entry: LinkEntry, places: [Text]) -> Bool {
+  @name == entry.name and places.get(@from) == entry.from and places.get(@to) == entry.to
+}
+
+fn Network.from_file(file: NetworkFile) -> Network {
+  // The allowances and the links that the other claims speak of are the file's.
+  claim if succeeds {
+    result.max_hops == file.max_hops
+      and result.places == file.stations.map(station => station.name) + file.routers
+      and result.allowances == file.stations.map(station => station.allowance)
+      and result.links.size == file.links.size
+      and every at, link in result.links { link.matches(file.links[at], result.places) }
+  }
+
+  // A name in the report means just one place, or one link.
+  claim if succeeds {
+    result.places.all_distinct(name => name) and result.links.all_distinct(link => link.name)
+  }
 
   var numbers = Map<Text, Size>()
-  for station in file.stations { add_place(edit numbers, station.name) }
-  for router in file.routers { add_place(edit numbers, router) }
+  for at, station in file.stations {
+    invariant numbers.keys() == file.stations[..at].map(entry => entry.name)
+    invariant every name, number in numbers { numbers.keys().get(number) == name }
+
+    add_place(edit numbers, station.name)
+  }
+
+  for at, router in file.routers {
+    invariant numbers.keys() == file.stations.map(entry => entry.name) + file.routers[..at]
+    invariant every name, number in numbers { numbers.keys().get(number) == name }
+
+    add_place(edit numbers, router)
+  }
 
   var links = List<Link>(), link_names = Set<Text>()
-  for link in file.links {
+  for at, link in file.links {
+    invariant links.size == at and links.all_distinct(done => done.name)
+    invariant every index, done in links {
+      done.matches(file.links[index], numbers.keys()) and link_names.has(done.name)
+    }
+
     if link_names.has(link.name) { fail Mistake.repeated_link(link.name) }
     link_names.add(link.name)
 
