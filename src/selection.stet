@@ -22,6 +22,12 @@ pub fn select(network: Network, old_plan: OldPlan) -> List<Probe> {
     tells_more_apart(result, old_plan.selection, network.links.size)
   }
 
+  // Neither selection beats the result, unless it loses a pair.
+  claim not beats(refine(old_plan.selection, old_plan.paths, network), result, network.links.size)
+  claim if beats(refine([], old_plan.paths, network), result, network.links.size) {
+    not keeps_apart(refine([], old_plan.paths, network), old_plan.selection, network.links.size)
+  }
+
   // Splitting from nothing usually does best, but it can spend an allowance that was needed to
   // tell some pair apart. Starting from the old selection can't lose a pair, so there's always an
   // answer.
@@ -70,6 +76,13 @@ fn refine(start: [Probe], paths: [Probe], network: Network) -> List<Probe> {
     if probes.size == pruned_size { return probes }
     proof outcomes_grow(probes, before, network.links.size)
   }
+}
+
+spec fn beats(probes: [Probe], rival: [Probe], link_count: Size) -> Bool {
+  extra_rows = outcome_count(probes, link_count) - outcome_count(rival, link_count)
+  if extra_rows != 0 { return extra_rows > 0 }
+  if probes.size != rival.size { return probes.size < rival.size }
+  probes.sum(probe => probe.links.size) < rival.sum(probe => probe.links.size)
 }
 
 // Higher is better: more failures told apart, then fewer probes, and then fewer hops.
