@@ -25,3 +25,7 @@ check(every_other_place(200, 1), mesh(200, 500), max_hops=4)
 
 chain = {f"link{at}": (f"place{at}", f"place{at + 1}") for at in range(2000)}
 assert check({"place0": 5, "place2000": 5}, chain, max_hops=2**63 - 1) == (1, 1)
+
+# One station sends every probe, so Python has to be given all of a huge allowance.
+parallel = {f"link{at}": ("place0", "place1") for at in range(200)}
+assert check({"place0": 0, "place1": 2**63 - 1}, parallel, max_hops=1) == (200, 200)
