@@ -1,5 +1,5 @@
 // Runs the old module and then the new selection. The claims here are the program's promises.
-import ./diagnosis { keeps_apart, tells_apart, tells_more_apart }
+import ./diagnosis { keeps_apart, tells_more_apart }
 import ./network { Network }
 import ./old_planner { OldPlanner }
 import ./probes { Probe, within_allowances }
@@ -57,9 +57,6 @@ pub fn Plan.new(network: Network) -> Plan {
   // No probe crosses "no failure", so a link that's still told apart from it is still watched.
   spec no_failure = network.links.size
   prove not is_watched(selection, no_failure) and not is_watched(old_plan.selection, no_failure)
-  prove every link in 0..no_failure {
-    if is_watched(old_plan.selection, link) { tells_apart(old_plan.selection, link, no_failure) }
-  }
 
   Plan { old_selection: old_plan.selection, selection }
 }

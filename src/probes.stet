@@ -62,6 +62,7 @@ pub fn Probe.is_route_in(self, network: Network) -> Bool {
       joins(network, @links[done], visited[done], visited[done + 1])
     }
 
+    // The links leave no choice of places, so if this walk goes wrong, no other would do.
     invariant every stops: List<Size> {
       if @travels(stops, network) {
         every at in 0..=hop { stops[at] == visited[at] }

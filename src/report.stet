@@ -72,9 +72,6 @@ spec fn are_failed_by(numbers: [Int], probes: [Probe], failure: Int) -> Bool {
 proof fn numbering_keeps_the_probes(signature: Signature, probes: [Probe], failure: Int) {
   require signature == signature_of(probes, failure)
   claim are_failed_by(signature.map(at => at + 1), probes, failure)
-
-  numbers = signature.map(at => at + 1)
-  prove every index, at in signature { numbers[index] == at + 1 }
 }
 
 fn numbered_rows(probes: [Probe], link_count: Size) -> List<Row> {
@@ -168,7 +165,6 @@ proof fn an_ascii_byte_is_a_char(text: Str, at: Int) {
   claim utf8_chars(text).has(Int(text[at]))
 
   utf8_chars_cut(text, at)
-  prove utf8_chars(text.bytes[at..])[0] == text[at]
 }
 
 // Quotes a name that could be read as two names, or as the report's own words.

@@ -61,7 +61,5 @@ proof fn a_split_adds_an_outcome(after: [Probe], before: [Probe], path: Probe, l
   require after == before + [path], splits(path, before, link_count)
   claim outcome_count(after, link_count) > outcome_count(before, link_count)
 
-  prove after[before.size] == path
-
   outcomes_grow(after, before, link_count)
 }
