@@ -24,6 +24,7 @@ SPEC.md is silent on these. Each has the answer that the program uses today.
 5. Every probe follows real links from one station to another.
 6. No probe is wasted: without any one of them, two failures would look alike that now don't.
 7. The new selection never has more probes than the old one unless it tells more failures apart.
+8. Links are left ambiguous only if no station with allowance to spare has a path that splits them.
 
 ## Other rules
 - Stations and routers share one set of names, and links have another. A name can't be repeated in

@@ -127,7 +127,7 @@ def check(allowances, links, max_hops):
     # Rule 7.
     assert len(routes) <= len(old_routes) or len(table) > len(old_table)
 
-    # A path that's still affordable crosses all of a row's failures, or none of them.
+    # Rule 8: a path that's still affordable crosses all of a row's failures, or none of them.
     key_of = row_keys(table)
     for path in paths:
         if sent[path.sender] < allowances[path.sender]:
