@@ -1,4 +1,5 @@
 // These tests run the real main, with the real Python module, on a simulated machine.
+import sim
 import system { FakeDisk, FakeEnv, FakeLog, FakeStdout }
 import server/scenarios { CommandResult, run_command, start_command }
 import ./old_planner { OldPlanner, PythonAnswer }
@@ -64,11 +65,12 @@ test "lost output exits with 3" with scenarios {
   })
 }
 
-type BrokenPlanner = raises | selects_unlisted
+type BrokenPlanner = raises | dies | selects_unlisted
 
 BrokenPlanner is OldPlanner {
   fn list_and_select(self, _network: Network) -> PythonAnswer fails glue.LibraryError {
     if self is :raises { fail glue.LibraryError { message: "MemoryError" } }
+    if self is :dies { panic("the library's process ended") }
     PythonAnswer { paths: [], selected: [0] }
   }
 }
@@ -78,6 +80,7 @@ test "if the old module goes wrong, it exits with 4 and prints no probes"
       Fs, Disk = FakeDisk.new(),
       Log = FakeLog.new(),
       Stdout, Console = FakeStdout.new() {
+  sim.allow_panics(1)  // That's how a call of foreign code ends if its process dies.
   Fs.files["chile.json"] = chile
   Env.arguments = ["chile.json"]
   with OldPlanner = each(BrokenPlanner.all) { expect main() == 4 }
