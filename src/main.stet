@@ -5,6 +5,7 @@ import cli
 import glue
 import io
 import json
+import tasks
 import ./network { Mistake, Network }
 import ./old_planner { WrongAnswer }
 import ./plan { Plan }
@@ -48,6 +49,7 @@ fn main() -> u8 {
   plan = Plan(network) catch e {
     return match e {
       glue.LibraryError(error) => io.report(4, "probes: the old module failed: {error}")
+      tasks.StopReport(stop) => io.report(4, "probes: the old module gave no answer: {stop}")
       WrongAnswer(wrong) => io.report(4, "probes: the old module is at fault: {wrong.message}")
     }
   }

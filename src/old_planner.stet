@@ -1,6 +1,7 @@
 // Runs the old Python module, legacy/probe_paths.py, and checks what it returns. old_planner.py
 // answers the port.
 import glue
+import tasks
 import ./network { Network }
 import ./probes { Probe, spare_allowances, within_allowances }
 
@@ -34,18 +35,29 @@ pub spec fn PythonAnswer.is_valid_for(self, network: Network) -> Bool {
     and within_allowances(@selected.map(position => @paths[position]), network.allowances)
 }
 
-pub fn run(network: Network) -> OldPlan {
-  // The old module is asked once, about this network, and the result is what it answered.
-  claim OldPlanner.list_and_select.calls.size == 1
+// The call panics if Python's process dies, or has no memory left to report an exception. Isolating
+// it turns that into a failure.
+pub fn ask(network: Network) -> PythonAnswer {
+  claim OldPlanner.list_and_select.calls.size <= 1
   claim before OldPlanner.list_and_select(asked) { asked == network }
   claim if succeeds {
-    last OldPlanner.list_and_select returned answer
-      and result.paths == answer.paths
-      and answer.selects(result.selection)
+    any OldPlanner.list_and_select(_) returned answer { result == answer }
   }
 
-  claim succeeds
-    == (last OldPlanner.list_and_select returned answer and answer.is_valid_for(network))
+  claim succeeds or fails tasks.StopReport or OldPlanner.list_and_select failed _
+
+  tasks.isolated(() => OldPlanner.list_and_select(network))
+}
+
+pub fn run(network: Network) -> OldPlan {
+  // The old module is asked once, about this network, and the result is what it answered.
+  claim ask.calls.size == 1
+  claim before ask(asked) { asked == network }
+  claim if succeeds {
+    last ask returned answer and result.paths == answer.paths and answer.selects(result.selection)
+  }
+
+  claim succeeds == (last ask returned answer and answer.is_valid_for(network))
 
   claim if succeeds {
     every path in result.paths { path.is_possible_in(network) }
@@ -57,7 +69,7 @@ pub fn run(network: Network) -> OldPlan {
 
   claim if succeeds { within_allowances(result.selection, network.allowances) }
 
-  PythonAnswer { paths, selected } = OldPlanner.list_and_select(network)
+  PythonAnswer { paths, selected } = ask(network)
   if not paths.all(path => path.is_route_in(network)) { fail WrongAnswer.false_path }
   if selected.any(position => position >= paths.size) { fail WrongAnswer.unlisted_path }
 

@@ -11,14 +11,14 @@ pub data Plan { old_selection: List<Probe>, selection: List<Probe> }
 
 pub fn Plan.new(network: Network) -> Plan {
   // The old module is asked once, about this network, and any valid answer leads to a plan.
-  claim OldPlanner.list_and_select.calls.size == 1
-  claim before OldPlanner.list_and_select(asked) { asked == network }
-  claim succeeds
-    == (last OldPlanner.list_and_select returned answer and answer.is_valid_for(network))
+  claim never uses OldPlanner except [old_planner.ask]
+  claim old_planner.ask.calls.size == 1
+  claim before old_planner.ask(asked) { asked == network }
+  claim succeeds == (last old_planner.ask returned answer and answer.is_valid_for(network))
 
   // The selection that the claims below compare with is the one that the old module made.
   claim if succeeds {
-    last OldPlanner.list_and_select returned answer and answer.selects(result.old_selection)
+    last old_planner.ask returned answer and answer.selects(result.old_selection)
   }
 
   claim if succeeds {
@@ -40,7 +40,7 @@ pub fn Plan.new(network: Network) -> Plan {
   // Links are left ambiguous only if no station with allowance to spare has a path that splits
   // them.
   claim if succeeds {
-    last OldPlanner.list_and_select returned answer
+    last old_planner.ask returned answer
       and is_fully_split(result.selection, answer.paths, network.allowances, network.links.size)
   }
 
