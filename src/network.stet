@@ -52,6 +52,8 @@ pub Mistake is Shown {
 }
 
 pub fn Network.parse(source: [u8]) -> Network {
+  // A file is refused only if it isn't JSON of the right shape, or its names don't fit together.
+  claim succeeds == (last json.decode_strict<NetworkFile> returned file and file.is_valid())
   claim if succeeds {
     result == Network.from_file(json.decode_strict<NetworkFile>(source))
   }
@@ -63,7 +65,19 @@ spec fn Link.matches(self, entry: LinkEntry, places: [Text]) -> Bool {
   @name == entry.name and places.get(@from) == entry.from and places.get(@to) == entry.to
 }
 
+// No name is repeated, and each link joins two different places that the file has.
+spec fn NetworkFile.is_valid(self) -> Bool {
+  places = @stations.map(station => station.name) + @routers
+  places.all_distinct(name => name)
+    and @links.all_distinct(link => link.name)
+    and every link in @links {
+      places.has(link.from) and places.has(link.to) and link.from != link.to
+    }
+}
+
 fn Network.from_file(file: NetworkFile) -> Network {
+  claim succeeds == file.is_valid()
+
   // The allowances and the links that the other claims speak of are the file's.
   claim if succeeds {
     result.max_hops == file.max_hops
@@ -96,6 +110,7 @@ fn Network.from_file(file: NetworkFile) -> Network {
   var links = List<Link>(), link_names = Set<Text>()
   for at, link in file.links {
     invariant links.size == at and links.all_distinct(done => done.name)
+    invariant link_names.keys() == file.links[..at].map(entry => entry.name)
     invariant every index, done in links {
       done.matches(file.links[index], numbers.keys()) and link_names.has(done.name)
     }
