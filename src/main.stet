@@ -29,10 +29,16 @@ fn main() -> u8 {
   }
 
   claim io.write_stdout.calls.size <= 1
-
-  // Once the command line is accepted, it exits with 0 only if the report was written.
-  claim if result == 0 { cli.read failed _ or io.write_stdout returned _ }
   claim never uses Stdout except [io.write_stdout, cli.read, cli.report]
+
+  // Once the command line is accepted, it writes the report unless a stage fails, and the exit code
+  // says which one did.
+  claim cli.read failed _
+    or (result == 0 and io.write_stdout returned _)
+    or (result == 1 and Network.parse failed _)
+    or (result == 2 and (io.reader_or_stdin failed _ or io.Reader.read_all failed _))
+    or (result == 3 and io.write_stdout failed _)
+    or (result == 4 and Plan.new failed _)
 
   options = cli.read<Options>("probes") catch e { return cli.report(e) }
   source = io.reader_or_stdin(options.network.path()).read_all() catch e {
