@@ -3,6 +3,18 @@
 ## Open questions
 SPEC.md is silent on these. Each has the answer that the program uses today.
 
+- **Should the search move probes between stations to free allowance?** It doesn't: it only splits
+  and prunes. So a link may go unwatched although the allowances could cover it. In the chain a–b–c
+  with allowances of 1, 1 and 0 and a `max_hops` of 1, if the file lists b first, b probes a and
+  nobody can afford b–c. Having a send that probe would mend this case, but finding the best use of
+  the allowances in every network would take a far slower search.
+- **Should names that look alike be refused?** They aren't. `Ñuble` with its `Ñ` typed as one
+  character and as two are different names, as are two that differ by an invisible character, though
+  a reader of the table can't tell them apart. Refusing them would reject some files that work today.
+- **May the old module's listing be changed?** It's left as it is. It walks every route from a
+  station, even into routers that lead to no other station. Two stations on one router of a full
+  mesh of 11 have just two paths, but take over 100 seconds with a `max_hops` of 20. It could skip
+  those dead ends and list the same paths.
 - **Which station pays for a probe?** Only the one that sends it. A station with an allowance of 0
   can still answer probes and forward them.
 - **Did the old module keep to the allowances?** Yes. If it hadn't, rules 1 and 3 below could
