@@ -86,3 +86,176 @@ test "if the old module goes wrong, it exits with 4 and prints no probes"
   with OldPlanner = each(BrokenPlanner.all) { expect main() == 4 }
   expect Stdout.out.is_empty() and Log.lines.size == 1
 }
+
+fn expect_report(network: Str, report: Str) {
+  with_tool(() => {
+    expect run_command("-", input: network) == CommandResult { stdout: report }
+  })
+}
+
+test "a probe is turned round so that its sender can watch another link" with scenarios {
+  network = """
+    \{"max_hops": 1,
+     "stations": [
+       \{"name": "Iquique", "allowance": 1},
+       \{"name": "Arica", "allowance": 1},
+       \{"name": "Calama", "allowance": 0}],
+     "links": [
+       \{"name": "pampa", "from": "Arica", "to": "Iquique"},
+       \{"name": "loa", "from": "Iquique", "to": "Calama"}]}
+    """
+
+  expect_report(network, """
+    probe  sender   receiver  links
+    1      Iquique  Calama    loa
+    2      Arica    Iquique   pampa
+
+    failed probes -> suspect links
+    none -> no failure
+    1 -> loa
+    2 -> pampa
+
+    cost  probes  hops  links pinpointed
+    old   1       1     1 of 2
+    new   2       2     2 of 2
+
+    """)
+}
+
+test "freeing an allowance may take a chain of turned probes" with scenarios {
+  network = """
+    \{"max_hops": 1,
+     "stations": [
+       \{"name": "Taltal", "allowance": 1},
+       \{"name": "Calama", "allowance": 1},
+       \{"name": "Iquique", "allowance": 1},
+       \{"name": "Arica", "allowance": 1},
+       \{"name": "Caldera", "allowance": 0}],
+     "links": [
+       \{"name": "pampa", "from": "Arica", "to": "Iquique"},
+       \{"name": "loa", "from": "Iquique", "to": "Calama"},
+       \{"name": "salar", "from": "Calama", "to": "Taltal"},
+       \{"name": "costa", "from": "Taltal", "to": "Caldera"}]}
+    """
+
+  expect_report(network, """
+    probe  sender   receiver  links
+    1      Taltal   Caldera   costa
+    2      Calama   Taltal    salar
+    3      Iquique  Calama    loa
+    4      Arica    Iquique   pampa
+
+    failed probes -> suspect links
+    none -> no failure
+    1 -> costa
+    2 -> salar
+    3 -> loa
+    4 -> pampa
+
+    cost  probes  hops  links pinpointed
+    old   3       3     3 of 4
+    new   4       4     4 of 4
+
+    """)
+}
+
+test "a turned probe crosses its links in reverse order" with scenarios {
+  network = """
+    \{"max_hops": 2,
+     "stations": [
+       \{"name": "Talca", "allowance": 1},
+       \{"name": "Temuco", "allowance": 0},
+       \{"name": "Santiago", "allowance": 1}],
+     "routers": ["Linares", "Rancagua"],
+     "links": [
+       \{"name": "norte", "from": "Rancagua", "to": "Talca"},
+       \{"name": "maipo", "from": "Santiago", "to": "Rancagua"},
+       \{"name": "malleco", "from": "Temuco", "to": "Linares"},
+       \{"name": "sur", "from": "Talca", "to": "Linares"}]}
+    """
+
+  expect_report(network, """
+    probe  sender    receiver  links
+    1      Talca     Temuco    sur, malleco
+    2      Santiago  Talca     maipo, norte
+
+    failed probes -> suspect links
+    none -> no failure
+    1 -> ambiguous: malleco, sur
+    2 -> ambiguous: norte, maipo
+
+    cost  probes  hops  links pinpointed
+    old   1       2     0 of 4
+    new   2       4     0 of 4
+
+    """)
+}
+
+test "allowance that no turned probe can reach stays spare" with scenarios {
+  network = """
+    \{"max_hops": 1,
+     "stations": [
+       \{"name": "Iquique", "allowance": 1},
+       \{"name": "Arica", "allowance": 0},
+       \{"name": "Calama", "allowance": 0},
+       \{"name": "Castro", "allowance": 5},
+       \{"name": "Ancud", "allowance": 0}],
+     "links": [
+       \{"name": "pampa", "from": "Arica", "to": "Iquique"},
+       \{"name": "loa", "from": "Iquique", "to": "Calama"},
+       \{"name": "isla", "from": "Castro", "to": "Ancud"}]}
+    """
+
+  expect_report(network, """
+    probe  sender   receiver  links
+    1      Iquique  Arica     pampa
+    2      Castro   Ancud     isla
+
+    failed probes -> suspect links
+    none -> ambiguous: loa, no failure
+    1 -> pampa
+    2 -> isla
+
+    cost  probes  hops  links pinpointed
+    old   2       2     2 of 3
+    new   2       2     2 of 3
+
+    """)
+}
+
+test "a station may be relieved of several probes" with scenarios {
+  network = """
+    \{"max_hops": 1,
+     "stations": [
+       \{"name": "Santiago", "allowance": 2},
+       \{"name": "Talca", "allowance": 1},
+       \{"name": "Ovalle", "allowance": 1},
+       \{"name": "Mendoza", "allowance": 0},
+       \{"name": "Quintero", "allowance": 0}],
+     "links": [
+       \{"name": "sur", "from": "Santiago", "to": "Talca"},
+       \{"name": "norte", "from": "Santiago", "to": "Ovalle"},
+       \{"name": "andes", "from": "Santiago", "to": "Mendoza"},
+       \{"name": "costa", "from": "Santiago", "to": "Quintero"}]}
+    """
+
+  expect_report(network, """
+    probe  sender    receiver  links
+    1      Santiago  Mendoza   andes
+    2      Santiago  Quintero  costa
+    3      Talca     Santiago  sur
+    4      Ovalle    Santiago  norte
+
+    failed probes -> suspect links
+    none -> no failure
+    1 -> andes
+    2 -> costa
+    3 -> sur
+    4 -> norte
+
+    cost  probes  hops  links pinpointed
+    old   2       2     2 of 4
+    new   4       4     4 of 4
+
+    """)
+}
