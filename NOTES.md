@@ -3,11 +3,6 @@
 ## Open questions
 SPEC.md is silent on these. Each has the answer that the program uses today.
 
-- **Should the search move probes between stations to free allowance?** It doesn't: it only splits
-  and prunes. So a link may go unwatched although the allowances could cover it. In the chain a–b–c
-  with allowances of 1, 1 and 0 and a `max_hops` of 1, if the file lists b first, b probes a and
-  nobody can afford b–c. Having a send that probe would mend this case, but finding the best use of
-  the allowances in every network would take a far slower search.
 - **Should names that look alike be refused?** They aren't. `Ñuble` with its `Ñ` typed as one
   character and as two are different names, as are two that differ by an invisible character, though
   a reader of the table can't tell them apart. Refusing them would reject some files that work today.
@@ -30,13 +25,17 @@ SPEC.md is silent on these. Each has the answer that the program uses today.
 ## Rules that must always hold
 1. Any two links that the old selection could tell apart can still be told apart.
 2. A failed link that the old selection would have noticed is still noticed.
-3. No station is given more probes than its allowance.
+3. No station is given more probes than its allowance. A turned probe counts against its new sender.
 4. When one link fails, the table's row for the probes that fail names that link. Links are in one
    row, marked ambiguous, exactly when they share the same chosen probes.
 5. Every probe follows real links from one station to another.
 6. No probe is wasted: without any one of them, two failures would look alike that now don't.
 7. The new selection never has more probes than the old one unless it tells more failures apart.
-8. Links are left ambiguous only if no station with allowance to spare has a path that splits them.
+8. Links are left ambiguous, with each other or with "no failure", only if no station that can
+   afford another probe has a path that splits them. A station can afford another if, with some or
+   none of the plan's probes turned round, it could send one more and leave every station within
+   its allowance. A probe is turned round when its receiver sends it instead, over the same links in
+   reverse order.
 
 ## Other rules
 - Stations and routers share one set of names, and links have another. A name can't be repeated in

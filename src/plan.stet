@@ -5,7 +5,7 @@ import ./old_planner { OldPlanner }
 import ./probes { Probe, within_allowances }
 import ./pruning { is_pruned }
 import ./selection { select }
-import ./splitting { is_fully_split }
+import ./splitting { leaves_no_affordable_split }
 
 pub data Plan { old_selection: List<Probe>, selection: List<Probe> }
 
@@ -37,11 +37,13 @@ pub fn Plan.new(network: Network) -> Plan {
     tells_more_apart(result.selection, result.old_selection, network.links.size)
   }
 
-  // Links are left ambiguous only if no station with allowance to spare has a path that splits
-  // them.
+  // Links are left ambiguous only if no station that can afford another probe, even by turning
+  // some round, has a path that splits them.
   claim if succeeds {
     last old_planner.ask returned answer
-      and is_fully_split(result.selection, answer.paths, network.allowances, network.links.size)
+      and leaves_no_affordable_split(
+        result.selection, answer.paths, network.allowances, network.links.size,
+      )
   }
 
   // No link that the lab was watching can now fail unnoticed.

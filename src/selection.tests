@@ -19,6 +19,31 @@ fn pairs_told_apart(probes: [Probe], link_count: Int) -> Set<(Int, Int)> {
   pairs
 }
 
+// Tries every way of turning the probes round, and keeps what each leaves of the allowances.
+fn stations_that_can_afford_another(probes: [Probe], allowances: [Allowance]) -> Set<Int> {
+  var ways = Set<List<Int>>()
+  ways.add(allowances.map(allowance => Int(allowance)))
+  for probe in probes {
+    var next = Set<List<Int>>()
+    for left in ways {
+      for payer in [probe.sender, probe.receiver] {
+        var paid = copy left
+        paid[payer] -= 1
+        if paid[payer] >= 0 { next.add(paid) }
+      }
+    }
+
+    ways = next
+  }
+
+  var stations = Set<Int>()
+  for station in 0..allowances.size {
+    if ways.any(left => left[station] > 0) { stations.add(station) }
+  }
+
+  stations
+}
+
 fn expect_the_rules(network: Network) {
   old_plan = old_planner.run(network)
   chosen = select(network, old_plan)
@@ -33,11 +58,12 @@ fn expect_the_rules(network: Network) {
     expect pairs_told_apart(chosen[..at] + chosen[at + 1..], link_count).size < pairs.size
   }
 
-  // A station that has any allowance left has no path that would help.
   for station, allowance in network.allowances {
-    sent = chosen.count(probe => probe.sender == station)
-    expect sent <= allowance
-    if sent == allowance { continue }
+    expect chosen.count(probe => probe.sender == station) <= allowance
+  }
+
+  // A station that can afford another probe has no path that would help.
+  for station in stations_that_can_afford_another(chosen, network.allowances) {
     usable = old_plan.paths.filter(path => path.sender == station)
     expect pairs.has_all(pairs_told_apart(usable, link_count))
   }

@@ -6,6 +6,7 @@ import ./diagnosis {
 }
 import ./network { Allowance }
 import ./probes { Probe, has_no_repeats, spare_allowances, within_allowances }
+import ./turning { can_afford_another }
 
 // The path tells apart two failures that look alike to `probes`.
 pub spec fn splits(path: Probe, probes: [Probe], link_count: Int) -> Bool {
@@ -27,6 +28,18 @@ pub spec fn is_fully_split(
     if splits(path, probes, link_count) {
       probes.count(probe => probe.sender == path.sender) == allowances.get(path.sender)
     }
+  }
+}
+
+// Nor has any station that could afford another probe by turning some round.
+pub spec fn leaves_no_affordable_split(
+  probes: [Probe],
+  paths: [Probe],
+  allowances: [Allowance],
+  link_count: Int,
+) -> Bool {
+  every path in paths {
+    if splits(path, probes, link_count) { not can_afford_another(path.sender, probes, allowances) }
   }
 }
 

@@ -6,8 +6,8 @@ import random
 from read_back import check
 
 
-def mesh(place_count, link_count):
-    rng = random.Random(1)
+def mesh(place_count, link_count, seed=1):
+    rng = random.Random(seed)
     ends = [(place, rng.randrange(place)) for place in range(1, place_count)]
     ends += [rng.sample(range(place_count), 2) for _ in range(link_count - len(ends))]
     return {f"link{at}": (f"place{a}", f"place{b}") for at, (a, b) in enumerate(ends)}
@@ -22,6 +22,12 @@ assert new_count < old_count / 2, (old_count, new_count)
 
 # There's too little allowance here to tell every pair apart.
 check(every_other_place(200, 1), mesh(200, 500), max_hops=4)
+
+# Some of these stations can only afford a probe if others take theirs over.
+for seed in range(60):
+    rng = random.Random(seed)
+    allowances = {f"place{place}": rng.randrange(3) for place in range(60)}
+    check(allowances, mesh(60, 80, seed), max_hops=rng.randint(1, 4))
 
 chain = {f"link{at}": (f"place{at}", f"place{at + 1}") for at in range(2000)}
 assert check({"place0": 5, "place2000": 5}, chain, max_hops=2**63 - 1) == (1, 1)

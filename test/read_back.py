@@ -94,6 +94,15 @@ def check_route(probe, allowances, links, max_hops):
     assert len(set(places)) == len(places) and len(probe.links) <= max_hops, probe
 
 
+def stations_that_can_afford_another(probes, allowances):
+    """Those with allowance to spare, and those that could hand a probe to one of these."""
+    sent = Counter(probe.sender for probe in probes)
+    able = {station for station, allowance in allowances.items() if sent[station] < allowance}
+    while more := {probe.sender for probe in probes if probe.receiver in able} - able:
+        able |= more
+    return able
+
+
 def check(allowances, links, max_hops):
     """Returns the number of probes in the old selection and in the new one."""
     sections = run(allowances, links, max_hops).split("\n\n")
@@ -128,9 +137,9 @@ def check(allowances, links, max_hops):
     assert len(routes) <= len(old_routes) or len(table) > len(old_table)
 
     # Rule 8: a path that's still affordable crosses all of a row's failures, or none of them.
-    key_of = row_keys(table)
+    key_of, able = row_keys(table), stations_that_can_afford_another(probes, allowances)
     for path in paths:
-        if sent[path.sender] < allowances[path.sender]:
+        if path.sender in able:
             crossed = {link_names[link] for link in path.links}
             assert all(table[key_of[name]] <= crossed for name in crossed), path
 
