@@ -43,7 +43,8 @@ SPEC.md is silent on these. Each has the answer that the program uses today.
 - Two links may join the same places, but a link can't join a place to itself.
 - A field that the network's file doesn't define is refused.
 - Of two safe selections, the one with more rows in its table wins, then the one with fewer probes,
-  and then the one with fewer hops.
+  and then the one with fewer hops. Probes are turned round only in the winner, and only if that
+  adds rows, so turning never costs a table a row.
 - The same file always gives the same report. Probes are numbered by sender and then by receiver, in
   the order of the file's stations.
 - A name with a comma, a colon, a double quote or any kind of space, such as a no-break one, is

@@ -92,9 +92,9 @@ pub fn spare_allowances(probes: [Probe], allowances: [Allowance]) -> List<Int> {
     result[station] == allowances[station] - probes.count(probe => probe.sender == station)
   }
 
-  List.filled_by(allowances.size, station => {
-    allowances[station] - probes.count(probe => probe.sender == station)
-  })
+  var spare = allowances.map(allowance => Int(allowance))
+  for probe in probes { spare[probe.sender] -= 1 }
+  spare
 }
 
 pub fn hop_count(probes: [Probe]) -> Int { probes.sum(probe => probe.links.size) }

@@ -6,7 +6,7 @@ import ./network { Network }
 import ./old_planner { OldPlan }
 import ./probes { Probe, hop_count, routes_repeat_no_link, within_allowances }
 import ./pruning { is_pruned, prune }
-import ./splitting { is_fully_split, split }
+import ./splitting { is_fully_split, split, split_with_turning }
 
 pub fn select(network: Network, old_plan: OldPlan) -> List<Probe> {
   proved require within_allowances(old_plan.selection, network.allowances)
@@ -43,7 +43,11 @@ pub fn select(network: Network, old_plan: OldPlan) -> List<Probe> {
     outcomes_grow(inherited, fresh, link_count)
   }
 
-  if is_safe and rank(fresh, link_count) >= rank(inherited, link_count) { fresh } else { inherited }
+  is_fresh_best = is_safe and rank(fresh, link_count) >= rank(inherited, link_count)
+
+  // Turning comes last, where it can only add rows. Any earlier, it could lead the search to spend
+  // the allowances on worse paths.
+  refine_by_turning(if is_fresh_best { fresh } else { inherited }, old_plan.paths, network)
 }
 
 // Pruning frees allowance, which may pay for another split, so the two take turns until nothing
@@ -75,6 +79,17 @@ fn refine(start: [Probe], paths: [Probe], network: Network) -> List<Probe> {
     split(edit probes, paths, network.allowances, network.links.size)
     if probes.size == pruned_size { return probes }
     proof outcomes_grow(probes, before, network.links.size)
+  }
+}
+
+// Goes on refining a pruned selection, now with the allowance that turning probes round can free.
+fn refine_by_turning(start: [Probe], paths: [Probe], network: Network) -> List<Probe> {
+  var probes = copy start
+  loop {
+    pruned_size = probes.size
+    split_with_turning(edit probes, paths, network)
+    if probes.size == pruned_size { return probes }
+    prune(edit probes, network.links.size)
   }
 }
 

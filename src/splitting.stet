@@ -4,9 +4,9 @@ part proofs/splitting
 import ./diagnosis {
   outcome_count, outcomes_grow, signature_of, suspect_table, tells_apart, tells_more_apart,
 }
-import ./network { Allowance }
+import ./network { Allowance, Network }
 import ./probes { Probe, has_no_repeats, spare_allowances, within_allowances }
-import ./turning { can_afford_another }
+import ./turning { can_afford_another, make_room, turns_needed }
 
 // The path tells apart two failures that look alike to `probes`.
 pub spec fn splits(path: Probe, probes: [Probe], link_count: Int) -> Bool {
@@ -200,5 +200,16 @@ pub fn split(edit probes: List<Probe>, paths: [Probe], allowances: [Allowance], 
     spare[paths[at].sender] -= 1
     probes.push(paths[at])
     proof a_split_adds_an_outcome(probes, before, paths[at], link_count)
+  }
+}
+
+// Like `split`, but a station may also pay for a probe by having others turned round.
+pub fn split_with_turning(edit probes: List<Probe>, paths: [Probe], network: Network) {
+  loop {
+    turns = turns_needed(probes, network.allowances)
+    room = turns.map(count => if count is none { 0 } else { 1 })
+    at = best_path(paths, Groups(probes, network.links.size), room) else return
+    make_room(edit probes, paths[at].sender, turns)
+    probes.push(paths[at])
   }
 }

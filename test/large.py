@@ -32,6 +32,10 @@ for seed in range(60):
 chain = {f"link{at}": (f"place{at}", f"place{at + 1}") for at in range(2000)}
 assert check({"place0": 5, "place2000": 5}, chain, max_hops=2**63 - 1) == (1, 1)
 
+# The last link can only be watched once each of the other probes has been turned round.
+stations = {f"place{at}": int(at < 2000) for at in reversed(range(2001))}
+assert check(stations, chain, max_hops=1) == (1999, 2000)
+
 # One station sends every probe, so Python has to be given all of a huge allowance.
 parallel = {f"link{at}": ("place0", "place1") for at in range(200)}
 assert check({"place0": 0, "place1": 2**63 - 1}, parallel, max_hops=1) == (200, 200)
