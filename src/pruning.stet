@@ -1,5 +1,5 @@
 // Removes the probes that the others have made unnecessary.
-import ./diagnosis { can_replace, keeps_apart }
+import ./diagnosis { Signature, can_replace, keeps_apart, signatures }
 import ./probes { Probe, within_allowances }
 
 spec fn only_one_tells_apart(probes: [Probe], at: Int, a: Int, b: Int) -> Bool {
@@ -23,6 +23,15 @@ pub spec fn is_pruned(probes: [Probe], link_count: Int) -> Bool {
   every at in 0..probes.size { is_needed(probes, at, link_count) }
 }
 
+// Says, for each probe, whether two failures' signatures differ by that probe alone.
+fn needed_probes(probes: [Probe], link_count: Size) -> List<Bool> {
+  found = signatures(probes, link_count)
+  outcomes = Set<Signature>.of(found)
+  List.filled_by(probes.size, at => {
+    probes[at].links.any(link => outcomes.has(found[link].filter(other => other != at)))
+  })
+}
+
 pub fn prune(edit probes: List<Probe>, link_count: Size) {
   claim keeps_apart(probes, old probes, link_count)
   claim is_pruned(probes, link_count)
@@ -36,8 +45,12 @@ pub fn prune(edit probes: List<Probe>, link_count: Size) {
   // Long probes cost the most, so they get the first chance to go. One pass is enough, since a
   // probe that's needed is still needed after others have gone.
   probes.sort_by(probe => probe.links.size)
+  needed = needed_probes(probes, link_count)
   for at in reverse 0..probes.size {
     invariant every later in at..probes.size { is_needed(probes, later, link_count) }
+
+    // Trying without a probe is slow, and most are needed from the start.
+    if needed[at] { continue }
 
     var others = probes
     others.remove(at)
