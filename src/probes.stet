@@ -8,6 +8,14 @@ pub spec fn Probe.crosses(self, link: Int) -> Bool {
   any own in @links { own == link }
 }
 
+pub spec fn Probe.is_reverse_of(self, other: Probe) -> Bool {
+  @sender == other.receiver and @receiver == other.sender and @links == other.links.reversed()
+}
+
+pub fn Probe.turned_round(self) -> Probe {
+  Probe { sender: @receiver, receiver: @sender, links: @links.reversed() }
+}
+
 // The network has a link with this number between the two places.
 spec fn joins(network: Network, number: Int, a: Int, b: Int) -> Bool {
   network.links.get(number) is some(link)
@@ -46,6 +54,17 @@ pub spec fn Probe.has_distinct_links(self, link_count: Int) -> Bool {
 pub proof fn routes_repeat_no_link(probe: Probe, network: Network) {
   require probe.is_possible_in(network)
   claim probe.has_distinct_links(network.links.size)
+}
+
+pub proof fn routes_run_both_ways(turned: Probe, probe: Probe, network: Network) {
+  require turned.is_reverse_of(probe), probe.is_possible_in(network)
+  claim turned.is_possible_in(network)
+
+  prove every stops: List<Size> {
+    if probe.travels(stops, network) and has_no_repeats(stops) { turned.is_possible_in(network) }
+  } by {
+    prove turned.travels(stops.reversed(), network) and has_no_repeats(stops.reversed())
+  }
 }
 
 pub fn Probe.is_route_in(self, network: Network) -> Bool {
@@ -93,7 +112,14 @@ pub fn spare_allowances(probes: [Probe], allowances: [Allowance]) -> List<Int> {
   }
 
   var spare = allowances.map(allowance => Int(allowance))
-  for probe in probes { spare[probe.sender] -= 1 }
+  for at, probe in probes {
+    invariant every station in 0..allowances.size {
+      spare[station] == allowances[station] - probes[..at].count(done => done.sender == station)
+    }
+
+    spare[probe.sender] -= 1
+  }
+
   spare
 }
 

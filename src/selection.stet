@@ -6,7 +6,7 @@ import ./network { Network }
 import ./old_planner { OldPlan }
 import ./probes { Probe, hop_count, routes_repeat_no_link, within_allowances }
 import ./pruning { is_pruned, prune }
-import ./splitting { is_fully_split, split, split_with_turning }
+import ./splitting { is_fully_split, leaves_no_affordable_split, split, split_with_turning }
 
 pub fn select(network: Network, old_plan: OldPlan) -> List<Probe> {
   proved require within_allowances(old_plan.selection, network.allowances)
@@ -15,9 +15,9 @@ pub fn select(network: Network, old_plan: OldPlan) -> List<Probe> {
   claim terminates
   claim keeps_apart(result, old_plan.selection, network.links.size)
   claim within_allowances(result, network.allowances)
-  claim every probe in result { old_plan.paths.has(probe) }
+  claim every probe in result { probe.is_possible_in(network) }
   claim is_pruned(result, network.links.size)
-  claim is_fully_split(result, old_plan.paths, network.allowances, network.links.size)
+  claim leaves_no_affordable_split(result, old_plan.paths, network.allowances, network.links.size)
   claim if result.size > old_plan.selection.size {
     tells_more_apart(result, old_plan.selection, network.links.size)
   }
@@ -44,10 +44,13 @@ pub fn select(network: Network, old_plan: OldPlan) -> List<Probe> {
   }
 
   is_fresh_best = is_safe and rank(fresh, link_count) >= rank(inherited, link_count)
+  best = if is_fresh_best { fresh } else { inherited }
 
   // Turning comes last, where it can only add rows. Any earlier, it could lead the search to spend
   // the allowances on worse paths.
-  refine_by_turning(if is_fresh_best { fresh } else { inherited }, old_plan.paths, network)
+  chosen = refine_by_turning(best, old_plan.paths, network)
+  proof outcomes_grow(chosen, best, link_count)
+  chosen
 }
 
 // Pruning frees allowance, which may pay for another split, so the two take turns until nothing
@@ -84,12 +87,32 @@ fn refine(start: [Probe], paths: [Probe], network: Network) -> List<Probe> {
 
 // Goes on refining a pruned selection, now with the allowance that turning probes round can free.
 fn refine_by_turning(start: [Probe], paths: [Probe], network: Network) -> List<Probe> {
+  proved require within_allowances(start, network.allowances), is_pruned(start, network.links.size)
+  proved require every probe in start { probe.is_possible_in(network) }
+  proved require every path in paths { path.is_possible_in(network) }
+  claim terminates
+  claim keeps_apart(result, start, network.links.size)
+  claim within_allowances(result, network.allowances)
+  claim every probe in result { probe.is_possible_in(network) }
+  claim is_pruned(result, network.links.size)
+  claim leaves_no_affordable_split(result, paths, network.allowances, network.links.size)
+  claim result == start or tells_more_apart(result, start, network.links.size)
+
   var probes = copy start
   loop {
+    decreases network.links.size + 1 - outcome_count(probes, network.links.size)
+    invariant keeps_apart(probes, start, network.links.size)
+    invariant within_allowances(probes, network.allowances)
+      and is_pruned(probes, network.links.size)
+    invariant every probe in probes { probe.is_possible_in(network) }
+    invariant probes == start or tells_more_apart(probes, start, network.links.size)
+
+    spec before = probes
     pruned_size = probes.size
     split_with_turning(edit probes, paths, network)
     if probes.size == pruned_size { return probes }
     prune(edit probes, network.links.size)
+    proof outcomes_grow(probes, before, network.links.size)
   }
 }
 

@@ -2,11 +2,17 @@
 part proofs/splitting
 
 import ./diagnosis {
-  outcome_count, outcomes_grow, signature_of, suspect_table, tells_apart, tells_more_apart,
+  keeps_apart, outcome_count, outcomes_grow, signature_of, suspect_table, tells_apart,
+  tells_more_apart,
 }
 import ./network { Allowance, Network }
-import ./probes { Probe, has_no_repeats, spare_allowances, within_allowances }
-import ./turning { can_afford_another, make_room, turns_needed }
+import ./probes {
+  Probe, has_no_repeats, routes_repeat_no_link, spare_allowances, within_allowances,
+}
+import ./turning {
+  can_afford_another, make_room, turning_keeps_the_routes, turning_tells_the_same_apart,
+  turns_needed,
+}
 
 // The path tells apart two failures that look alike to `probes`.
 pub spec fn splits(path: Probe, probes: [Probe], link_count: Int) -> Bool {
@@ -205,11 +211,43 @@ pub fn split(edit probes: List<Probe>, paths: [Probe], allowances: [Allowance], 
 
 // Like `split`, but a station may also pay for a probe by having others turned round.
 pub fn split_with_turning(edit probes: List<Probe>, paths: [Probe], network: Network) {
+  proved require within_allowances(probes, network.allowances)
+  proved require every probe in probes { probe.is_possible_in(network) }
+  proved require every path in paths { path.is_possible_in(network) }
+  claim terminates
+  claim within_allowances(probes, network.allowances)
+  claim every probe in probes { probe.is_possible_in(network) }
+  claim leaves_no_affordable_split(probes, paths, network.allowances, network.links.size)
+  claim keeps_apart(probes, old probes, network.links.size)
+  claim probes == old probes
+    or (probes.size > (old probes).size
+      and tells_more_apart(probes, old probes, network.links.size))
+
+  prove every path in paths { path.has_distinct_links(network.links.size) } by {
+    routes_repeat_no_link(path, network)
+  }
+
   loop {
+    decreases network.links.size + 1 - outcome_count(probes, network.links.size)
+    invariant within_allowances(probes, network.allowances)
+    invariant every probe in probes { probe.is_possible_in(network) }
+    invariant keeps_apart(probes, old probes, network.links.size)
+    invariant probes == old probes
+      or (probes.size > (old probes).size
+        and tells_more_apart(probes, old probes, network.links.size))
+
+    spec before = probes
     turns = turns_needed(probes, network.allowances)
     room = turns.map(count => if count is none { 0 } else { 1 })
     at = best_path(paths, Groups(probes, network.links.size), room) else return
     make_room(edit probes, paths[at].sender, turns)
+    spec turned = probes
+    proof turning_keeps_the_routes(turned, before, network)
+    proof turning_tells_the_same_apart(turned, before)
     probes.push(paths[at])
+    prove splits(paths[at], before, network.links.size)
+    prove keeps_apart(probes, before, network.links.size)
+    prove tells_more_apart(probes, before, network.links.size)
+    proof outcomes_grow(probes, before, network.links.size)
   }
 }
