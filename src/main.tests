@@ -259,3 +259,62 @@ test "a station may be relieved of several probes" with scenarios {
 
     """)
 }
+
+fn expect_refusal(network: Str, mistake: Str) {
+  with_tool(() => {
+    expect run_command("-", input: network)
+      == CommandResult { exit_code: 1, stderr: "probes: invalid network: {mistake}\n" }
+  })
+}
+
+test "two links are refused if their names differ only in how an accent is typed" with scenarios {
+  network = """
+    \{"max_hops": 1,
+     "stations": [\{"name": "Talca", "allowance": 2}, \{"name": "Linares", "allowance": 0}],
+     "links": [
+       \{"name": "\u{d1}uble", "from": "Talca", "to": "Linares"},
+       \{"name": "N\u{303}uble", "from": "Talca", "to": "Linares"}]}
+    """
+
+  expect_refusal(network, "more than one link is named \"N\u{303}uble\"")
+}
+
+test "two places are refused if their names differ by an invisible character" with scenarios {
+  network = """
+    \{"max_hops": 2,
+     "stations": [\{"name": "Talca", "allowance": 1}, \{"name": "Linares", "allowance": 0}],
+     "routers": ["Tal\u{200b}ca"],
+     "links": [\{"name": "sur", "from": "Talca", "to": "Linares"}]}
+    """
+
+  expect_refusal(network, "more than one station or router is named \"Tal\u{200b}ca\"")
+}
+
+test "a link finds its places under any spelling, and they're printed as declared" with scenarios {
+  network = """
+    \{"max_hops": 1,
+     "stations": [
+       \{"name": "\u{d1}uble", "allowance": 2},
+       \{"name": "\u{f1}uble", "allowance": 0},
+       \{"name": "Nuble", "allowance": 0}],
+     "links": [
+       \{"name": "uno", "from": "N\u{303}uble", "to": "\u{f1}uble"},
+       \{"name": "dos", "from": "\u{d1}uble", "to": "Nuble\u{200b}"}]}
+    """
+
+  expect_report(network, """
+    probe  sender  receiver  links
+    1      \u{d1}uble   \u{f1}uble     uno
+    2      \u{d1}uble   Nuble     dos
+
+    failed probes -> suspect links
+    none -> no failure
+    1 -> uno
+    2 -> dos
+
+    cost  probes  hops  links pinpointed
+    old   2       2     2 of 2
+    new   2       2     2 of 2
+
+    """)
+}
