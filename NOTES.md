@@ -3,9 +3,6 @@
 ## Open questions
 SPEC.md is silent on these. Each has the answer that the program uses today.
 
-- **Should names that look alike be refused?** They aren't. `Ñuble` with its `Ñ` typed as one
-  character and as two are different names, as are two that differ by an invisible character, though
-  a reader of the table can't tell them apart. Refusing them would reject some files that work today.
 - **May the old module's listing be changed?** It's left as it is. It walks every route from a
   station, even into routers that lead to no other station. Two stations on one router of a full
   mesh of 11 have just two paths, but take over 100 seconds with a `max_hops` of 20. It could skip
@@ -36,10 +33,15 @@ SPEC.md is silent on these. Each has the answer that the program uses today.
    none of the plan's probes turned round, it could send one more and leave every station within
    its allowance. A probe is turned round when its receiver sends it instead, over the same links in
    reverse order.
+9. No two links, and no two places, in an accepted network have the same name. Two names are the
+   same if they're equal once the characters that Unicode calls default ignorable are dropped and
+   the rest is put in normal form C.
 
 ## Other rules
-- Stations and routers share one set of names, and links have another. A name can't be repeated in
-  its set, be blank or have control characters. Names are compared exactly as they're written.
+- Stations and routers share one set of names, and links have another. A name can't be blank or
+  have control characters, even ones that rule 9 would drop.
+- A link's `from` and `to` find their places by rule 9, so two spellings of one place are the same
+  end. The report prints each name as it's written where its station or link is declared.
 - Two links may join the same places, but a link can't join a place to itself.
 - A field that the network's file doesn't define is refused.
 - Of two safe selections, the one with more rows in its table wins, then the one with fewer probes,

@@ -3,6 +3,7 @@
 // A place is a station or a router. Places and links are known by number: the stations come first,
 // so a station's number is also its position in `allowances`.
 import json { Json }
+import unicode
 
 pub type Allowance = Int where it >= 0
 pub type MaxHops = Int where it >= 1
@@ -11,6 +12,14 @@ type Name = Text where is_printable(it), "can't be blank or have control charact
 
 fn is_printable(name: Str) -> Bool {
   not name.is_blank() and not name.char_list().any(char => char.is_unsafe_to_print())
+}
+
+// Two names are the same if they have the same key. An invisible character can keep an accent from
+// joining its letter, so those are dropped first. (`unicode.name_key` keeps them, and ignores
+// case.)
+fn key_of(name: Str) -> Text {
+  visible = name.char_list().filter(char => not unicode.is_default_ignorable(char))
+  unicode.nfc(Text.from_chars(visible))
 }
 
 data NetworkFile is Json {
@@ -61,17 +70,23 @@ pub fn Network.parse(source: [u8]) -> Network {
   Network.from_file(json.decode_strict<NetworkFile>(source))
 }
 
+spec fn is_named(places: [Text], number: Int, name: Str) -> Bool {
+  places.get(number) is some(place) and key_of(place) == key_of(name)
+}
+
 spec fn Link.matches(self, entry: LinkEntry, places: [Text]) -> Bool {
-  @name == entry.name and places.get(@from) == entry.from and places.get(@to) == entry.to
+  @name == entry.name and is_named(places, @from, entry.from) and is_named(places, @to, entry.to)
 }
 
 // No name is repeated, and each link joins two different places that the file has.
 spec fn NetworkFile.is_valid(self) -> Bool {
   places = @stations.map(station => station.name) + @routers
-  places.all_distinct(name => name)
-    and @links.all_distinct(link => link.name)
+  places.all_distinct(name => key_of(name))
+    and @links.all_distinct(link => key_of(link.name))
     and every link in @links {
-      places.has(link.from) and places.has(link.to) and link.from != link.to
+      (any place in places { key_of(place) == key_of(link.from) })
+        and (any place in places { key_of(place) == key_of(link.to) })
+        and key_of(link.from) != key_of(link.to)
     }
 }
 
@@ -89,7 +104,8 @@ fn Network.from_file(file: NetworkFile) -> Network {
 
   // A name in the report means just one place, or one link.
   claim if succeeds {
-    result.places.all_distinct(name => name) and result.links.all_distinct(link => link.name)
+    result.places.all_distinct(name => key_of(name))
+      and result.links.all_distinct(link => key_of(link.name))
   }
 
   var numbers = Map<Text, Size>()

@@ -32,6 +32,71 @@ test "a name that's repeated or unknown is refused" {
   expect parse_changed(`"to": "hub"`, `"to": "Arica"`) fails Mistake.same_ends("north")
 }
 
+// The spellings in a row are all one name, and no two rows have the same name.
+const spellings: List<List<Text>> = [
+  ["\u{d1}uble", "N\u{303}uble", "N\u{34f}\u{303}uble", "\u{feff}\u{d1}u\u{ad}ble\u{200b}"],
+  ["\u{f1}uble", "n\u{303}uble\u{e0041}"],
+  ["Nuble", "Nu\u{200d}ble\u{fe0f}", "Nuble\u{3164}"],
+  ["Nuble "],
+  ["Nubl\u{435}"],   // This ends with a Cyrillic letter.
+  ["\u{ff2e}uble"],  // Only the compatibility forms make this an N.
+  ["\u{c5}", "\u{212b}", "A\u{30a}"],
+  ["q\u{307}\u{323}", "q\u{323}\u{307}"],
+  ["\u{d55c}", "\u{1112}\u{1161}\u{11ab}"],
+  ["\u{ad}", "\u{3164}\u{fe0f}"],  // These are invisible, but don't count as blank.
+]
+
+fn for_each_pair_of_spellings(check: fn(Str, Str, Bool)) {
+  for row, names in spellings {
+    for other_row, others in spellings {
+      for name in names {
+        for other in others { check(name, other, row == other_row) }
+      }
+    }
+  }
+}
+
+test "two places, or two links, are refused exactly when they have the same name" {
+  for_each_pair_of_spellings((a, b, is_same) => {
+    stations = sample.replace("Arica", a).replace("Concepción", b)
+    router = sample.replace("Arica", a).replace("hub", b)
+    links = sample.replace("north", a).replace("south", b)
+    if is_same {
+      expect Network.parse(stations) fails Mistake.repeated_place(b)
+      expect Network.parse(router) fails Mistake.repeated_place(b)
+      expect Network.parse(links) fails Mistake.repeated_link(b)
+    } else {
+      expect Network.parse(stations).places == [a, b, "hub"]
+      expect Network.parse(router).places == [a, "Concepción", b]
+      expect Network.parse(links).links.map(link => link.name) == [a, b]
+    }
+  })
+}
+
+test "a link's end finds the place that has the same name, and no other" {
+  for_each_pair_of_spellings((a, b, is_same) => {
+    source = sample.replace(`["hub"]`, "[\"{a}\"]").replace("hub", b)
+    if is_same {
+      network = Network.parse(source)
+      expect network.places[2] == a and network.links == Network.parse(sample).links
+      expect Network.parse(
+        source.replace(`"from": "Arica"`, "\"from\": \"{a}\"")
+      ) fails Mistake.same_ends("north")
+    } else {
+      expect Network.parse(source) fails Mistake.unknown_place("north", b)
+    }
+  })
+}
+
+test "a blank name or a control character is refused, even one that comparing would drop" {
+  name = each("\u{200b}", "\u{feff} ", "hub\u{200e}", "hub\u{202e}", "\u{61c}hub")
+  expect parse_changed("north", name) fails json.Error { path: "links[0].name", .. }
+  expect parse_changed(`"to": "hub"`, "\"to\": \"{name}\"") fails json.Error {
+    path: "links[0].to",
+    ..,
+  }
+}
+
 test "a value that's out of range, or a misspelled field, is refused" {
   expect parse_changed(": 3", ": 0") fails json.Error { path: "max_hops", .. }
   expect parse_changed(": 2", ": -1") fails json.Error { path: "stations[0].allowance", .. }
