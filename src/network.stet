@@ -108,43 +108,39 @@ fn Network.from_file(file: NetworkFile) -> Network {
       and result.links.all_distinct(link => key_of(link.name))
   }
 
+  places = file.stations.map(station => station.name) + file.routers
   var numbers = Map<Text, Size>()
-  for at, station in file.stations {
-    invariant numbers.keys() == file.stations[..at].map(entry => entry.name)
-    invariant every name, number in numbers { numbers.keys().get(number) == name }
+  for at, place in places {
+    invariant places[..at].all_distinct(name => key_of(name))
+    invariant every done in 0..at { numbers.get(key_of(places[done])) == done }
+    invariant every key, number in numbers { number < at and key_of(places[number]) == key }
 
-    add_place(edit numbers, station.name)
+    key = key_of(place)
+    if numbers.has(key) { fail Mistake.repeated_place(place) }
+    numbers.put(key, at)
   }
 
-  for at, router in file.routers {
-    invariant numbers.keys() == file.stations.map(entry => entry.name) + file.routers[..at]
-    invariant every name, number in numbers { numbers.keys().get(number) == name }
-
-    add_place(edit numbers, router)
-  }
-
-  var links = List<Link>(), link_names = Set<Text>()
+  var links = List<Link>(), link_keys = Set<Text>()
   for at, link in file.links {
-    invariant links.size == at and links.all_distinct(done => done.name)
-    invariant link_names.keys() == file.links[..at].map(entry => entry.name)
-    invariant every index, done in links {
-      done.matches(file.links[index], numbers.keys()) and link_names.has(done.name)
+    invariant links.size == at and links.all_distinct(done => key_of(done.name))
+    invariant every key in link_keys {
+      any index in 0..at { key_of(file.links[index].name) == key }
     }
 
-    if link_names.has(link.name) { fail Mistake.repeated_link(link.name) }
-    link_names.add(link.name)
+    invariant every index, done in links {
+      done.matches(file.links[index], places)
+        and link_keys.has(key_of(done.name))
+        and done.from != done.to
+    }
 
-    from = numbers.get(link.from) else fail Mistake.unknown_place(link.name, link.from)
-    to = numbers.get(link.to) else fail Mistake.unknown_place(link.name, link.to)
+    if not link_keys.add(key_of(link.name)) { fail Mistake.repeated_link(link.name) }
+
+    from = numbers.get(key_of(link.from)) else fail Mistake.unknown_place(link.name, link.from)
+    to = numbers.get(key_of(link.to)) else fail Mistake.unknown_place(link.name, link.to)
     if from == to { fail Mistake.same_ends(link.name) }
     links.push(Link { name: link.name, from, to })
   }
 
   allowances = file.stations.map(station => station.allowance)
-  Network { max_hops: file.max_hops, places: numbers.keys(), allowances, links }
-}
-
-fn add_place(edit numbers: Map<Text, Size>, name: Str) {
-  if numbers.has(name) { fail Mistake.repeated_place(name) }
-  numbers.put(name, numbers.size)
+  Network { max_hops: file.max_hops, places, allowances, links }
 }

@@ -11,14 +11,18 @@ NAMES = [
     *["no", "failure", "no failure", "none", "ambiguous:", "ambiguous: a"],
     *["->", "1 -> a", "1", "1, 2"],
     *["no\u00a0failure", "a\u2003b", "a\u3000"],
-    *["Ñuble", "N\u0303uble", "Punta Arenas", "O'Higgins", "東京", "🛰"],
+    *["Nuble", "Punta Arenas", "O'Higgins", "東京", "🛰"],
 ]
+
+# These are all one name, so each network has just one of them.
+SPELLINGS = ["Ñuble", "N\u0303uble", "Ñu\u200bble"]
 
 for seed in range(150):
     rng = random.Random(seed)
-    places = rng.sample(NAMES, rng.randint(2, 8))
+    names = [*NAMES, rng.choice(SPELLINGS)]
+    places = rng.sample(names, rng.randint(2, 8))
     allowances = {name: rng.randrange(4) for name in places[rng.randrange(3) :]}
-    links = {name: rng.sample(places, 2) for name in rng.sample(NAMES, rng.randrange(14))}
+    links = {name: rng.sample(places, 2) for name in rng.sample(names, rng.randrange(14))}
     network = allowances, links, rng.randint(1, 5)
     try:
         check(*network)
