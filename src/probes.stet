@@ -112,14 +112,7 @@ pub fn spare_allowances(probes: [Probe], allowances: [Allowance]) -> List<Int> {
   }
 
   var spare = allowances.map(allowance => Int(allowance))
-  for at, probe in probes {
-    invariant every station in 0..allowances.size {
-      spare[station] == allowances[station] - probes[..at].count(done => done.sender == station)
-    }
-
-    spare[probe.sender] -= 1
-  }
-
+  for probe in probes { spare[probe.sender] -= 1 }
   spare
 }
 

@@ -101,6 +101,8 @@ fn refine_by_turning(start: [Probe], paths: [Probe], network: Network) -> List<P
   var probes = copy start
   loop {
     decreases network.links.size + 1 - outcome_count(probes, network.links.size)
+
+    // Each round starts as the first one did. Without these, the proof takes a long search.
     invariant keeps_apart(probes, start, network.links.size)
     invariant within_allowances(probes, network.allowances)
       and is_pruned(probes, network.links.size)

@@ -6,9 +6,7 @@ import ./diagnosis {
   tells_more_apart,
 }
 import ./network { Allowance, Network }
-import ./probes {
-  Probe, has_no_repeats, routes_repeat_no_link, spare_allowances, within_allowances,
-}
+import ./probes { Probe, has_no_repeats, spare_allowances, within_allowances }
 import ./turning {
   can_afford_another, make_room, turning_keeps_the_routes, turning_tells_the_same_apart,
   turns_needed,
@@ -223,14 +221,8 @@ pub fn split_with_turning(edit probes: List<Probe>, paths: [Probe], network: Net
     or (probes.size > (old probes).size
       and tells_more_apart(probes, old probes, network.links.size))
 
-  prove every path in paths { path.has_distinct_links(network.links.size) } by {
-    routes_repeat_no_link(path, network)
-  }
-
   loop {
     decreases network.links.size + 1 - outcome_count(probes, network.links.size)
-    invariant within_allowances(probes, network.allowances)
-    invariant every probe in probes { probe.is_possible_in(network) }
     invariant keeps_apart(probes, old probes, network.links.size)
     invariant probes == old probes
       or (probes.size > (old probes).size
@@ -246,7 +238,6 @@ pub fn split_with_turning(edit probes: List<Probe>, paths: [Probe], network: Net
     proof turning_tells_the_same_apart(turned, before)
     probes.push(paths[at])
     prove splits(paths[at], before, network.links.size)
-    prove keeps_apart(probes, before, network.links.size)
     prove tells_more_apart(probes, before, network.links.size)
     proof outcomes_grow(probes, before, network.links.size)
   }

@@ -38,14 +38,7 @@ fn senders_by_receiver(probes: [Probe], station_count: Size) -> List<List<Size>>
   }
 
   var senders = List.filled(station_count, List<Size>())
-  for at, probe in probes {
-    invariant every done in probes[..at] {
-      done.receiver < station_count and senders[done.receiver].has(done.sender)
-    }
-
-    senders[probe.receiver].push(probe.sender)
-  }
-
+  for probe in probes { senders[probe.receiver].push(probe.sender) }
   senders
 }
 
@@ -80,14 +73,7 @@ pub fn turns_needed(probes: [Probe], allowances: [Allowance]) -> List<Size?> {
     spec turns_before = turns
     spec queue_before = queue
     for at, sender in senders_to[receiver] {
-      invariant shows_who_has_spare(turns, probes, allowances)
-      invariant every station in 0..turns.size { is_stuck(station, turns) or queue.has(station) }
-      invariant every station: Int {
-        if is_stuck(station, turns) { is_stuck(station, turns_before) }
-      }
-
       invariant every done in senders_to[receiver][..at] { not is_stuck(done, turns) }
-      invariant queue_before.is_prefix_of(queue)
       invariant stuck_count(turns) + queue.size == stuck_count(turns_before) + queue_before.size
 
       if turns[sender] is none {
@@ -139,14 +125,11 @@ pub fn make_room(edit probes: List<Probe>, station: Size, turns: [Size?]) {
   var here = station
   while turns[here] is some(count) and count > 0 {
     decreases turns[here] else 0
-    invariant here < turns.size and turns[here] is not none
-    invariant is_turning_of(probes, old probes)
     invariant has_moved_one(station, here, probes, old probes)
 
     at = probes.find_where(probe => probe.sender == here and turns[probe.receiver] == count - 1)
       else panic("a station that needs a turn has a probe to hand on")
     here = probes[at].receiver
-    proof reversed_twice((old probes)[at].links)
     probes[at] = probes[at].turned_round()
   }
 }

@@ -1,21 +1,10 @@
 // Why a turned probe is as good as it was, and why the search for spare allowance misses none.
 part of turning
 
-proof fn turning_keeps_the_links(probe: Probe, other: Probe, link: Int) {
-  require probe.is_reverse_of(other)
-  claim probe.crosses(link) == other.crosses(link)
-}
-
 pub proof fn turning_tells_the_same_apart(turned: [Probe], probes: [Probe]) {
   require is_turning_of(turned, probes)
   claim every a: Int {
     every b: Int { tells_apart(turned, a, b) == tells_apart(probes, a, b) }
-  }
-
-  prove every at, probe in probes {
-    every link: Int { turned[at].crosses(link) == probe.crosses(link) }
-  } by {
-    if turned[at] != probe { turning_keeps_the_links(turned[at], probe, link) }
   }
 }
 
@@ -54,27 +43,7 @@ proof fn stuck_probes_add_up(probes: [Probe], turns: [Size?]) {
         station => sent_if_stuck(station, probes, turns),
         station => sent_if_stuck(station, earlier, turns),
       )
-    } else {
-      sum_same(
-        range_list(0, turns.size),
-        station => sent_if_stuck(station, probes, turns),
-        station => sent_if_stuck(station, earlier, turns),
-      )
     }
-  }
-}
-
-proof fn stuck_probes_stay_stuck(turned: [Probe], probes: [Probe], turns: [Size?]) {
-  require is_turning_of(turned, probes)
-  require every probe in probes {
-    if is_stuck(probe.sender, turns) { is_stuck(probe.receiver, turns) }
-  }
-
-  claim turned.count(probe => is_stuck(probe.sender, turns))
-    >= probes.count(probe => is_stuck(probe.sender, turns))
-
-  if probes.size > 0 {
-    stuck_probes_stay_stuck(turned[..probes.size - 1], probes[..probes.size - 1], turns)
   }
 }
 
@@ -96,7 +65,6 @@ proof fn stuck_stations_have_no_room(
   claim not has_room_for(station, turned, allowances)
 
   if has_room_for(station, turned, allowances) {
-    stuck_probes_stay_stuck(turned, probes, turns)
     stuck_probes_add_up(probes, turns)
     stuck_probes_add_up(turned, turns)
     sum_differs_at(
