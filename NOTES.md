@@ -1,23 +1,7 @@
 # Notes
 
 ## Open questions
-SPEC.md is silent on these. Each has the answer that the program uses today.
-
-- **May the old module's listing be changed?** It's left as it is. It walks every route from a
-  station, even into routers that lead to no other station. Two stations on one router of a full
-  mesh of 11 have just two paths, but take over 100 seconds with a `max_hops` of 20. It could skip
-  those dead ends and list the same paths.
-- **Which station pays for a probe?** Only the one that sends it. A station with an allowance of 0
-  can still answer probes and forward them.
-- **Did the old module keep to the allowances?** Yes. If it hadn't, rules 1 and 3 below could
-  contradict each other. It also passes over a path that would tell nothing new apart.
-- **Which paths are possible?** Every path from one station to another that visits no place twice,
-  up to the `max_hops` that the network's file gives. So the lab has to be able to pin a probe to a
-  route.
-- **What are "both costs"?** Those of the old selection and of the new one, each as a number of
-  probes and a number of hops.
-- **Fewer probes, or fewer ambiguous links?** Fewer ambiguous links. Where the old selection spent
-  its allowances badly, the new one may cost more, but only if it tells more failures apart.
+None.
 
 ## Rules that must always hold
 1. Any two links that the old selection could tell apart can still be told apart.
@@ -38,6 +22,18 @@ SPEC.md is silent on these. Each has the answer that the program uses today.
    the rest is put in normal form C.
 
 ## Other rules
+- The old module stays as it is, since it's what the lab compares against. That includes walking
+  into routers that lead to no other station.
+- The old module keeps to the allowances, or rules 1 and 3 could contradict each other. It also
+  passes over a path that would tell nothing new apart.
+- Only the station that sends a probe pays for it. A station with an allowance of 0 can still answer
+  probes and forward them.
+- The possible paths are all those from one station to another that visit no place twice, up to the
+  file's `max_hops`. So the lab has to be able to pin a probe to a route.
+- "Both costs" are those of the old selection and of the new one, each as a number of probes and a
+  number of hops.
+- Fewer ambiguous links matter more than fewer probes. Where the old selection spent its allowances
+  badly, the new one may cost more, within rule 7.
 - Stations and routers share one set of names, and links have another. A name can't be blank or
   have control characters, even ones that rule 9 would drop.
 - A link's `from` and `to` find their places by rule 9, so two spellings of one place are the same
