@@ -1,4 +1,4 @@
-"""Runs the built program on a network, and checks the rules in NOTES.md from what it prints.
+"""Runs the built program on a network, and checks rules 1 to 8 in NOTES.md from what it prints.
 
 `allowances` maps each station's name to its allowance, and `links` each link's name to its ends.
 """
