@@ -20,6 +20,10 @@ None.
 9. No two links, and no two places, in an accepted network have the same name. Two names are the
    same if they're equal once the characters that Unicode calls default ignorable are dropped and
    the rest is put in normal form C.
+10. However many links have failed, and even if one probe was lost by chance, a link that's called
+    down really is down. A failed link is never counted as up.
+11. No follow-up takes its sender beyond its allowance, counting every probe on the sheet.
+12. On the plan's own sheet, fully answered, `table:` agrees with the report's table.
 
 ## Other rules
 - The old module stays as it is, since it's what the lab compares against. That includes walking
@@ -47,3 +51,11 @@ None.
   the order of the file's stations.
 - A name with a comma, a colon, a double quote or any kind of space, such as a no-break one, is
   printed in quotes, as in JSON.
+- A sheet's line has exactly its four fields, in any order. Its names keep the rules for names in
+  the network's file, so one with a control character is refused.
+- A line of a sheet is blank if it has only spaces, of any kind. Only the first wrong line is named.
+- A probe that's on the sheet twice counts as two, so two failures of one path can call a link down.
+- The network is checked before the sheet is read, so if both are wrong, the exit code is 1.
+- A diagnosis asks the old module for its paths only if a suspect is waiting for a follow-up. If the
+  module then fails, the command exits with 4 and prints nothing.
+- A diagnosis should take no longer than planning that network.
