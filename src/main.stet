@@ -1,4 +1,4 @@
-// probes NETWORK
+// probes [--sheet] NETWORK
 //
 // Reads a network, and prints the probes to send, the table of suspects and both costs.
 import cli
@@ -10,22 +10,31 @@ import ./network { Mistake, Network }
 import ./old_planner { WrongAnswer }
 import ./plan { Plan }
 import ./report
+import ./sheet
 
 // Chooses a small set of probes that pinpoints any single failed link.
 data Options {
+  sheet: Bool,              // print only the probes, as lines of JSON to fill in
   network: cli.FileOrDash,  // the network's JSON file, or - for standard input
 }
 
 Options is cli.Cli { network as "NETWORK" }
 
 fn main() -> u8 {
-  // The plan is made for the network that was read, and what's written is that plan's report.
+  // The plan is made for the network that was read, and what's written is that plan's report, or
+  // the sheet of its probes in the report's order.
   claim before Network.parse(source) { last io.Reader.read_all returned input and source == input }
   claim before Plan.new(network) { last Network.parse returned parsed and network == parsed }
   claim before io.write_stdout(output) {
-    any Plan.new(network) returned plan {
-      output == report.write(network, plan.old_selection, plan.selection)
-    }
+    last cli.read<Options> returned asked
+      and any Plan.new(network) returned plan {
+        output
+          == if asked.sheet {
+            sheet.write(network, report.in_listed_order(plan.selection))
+          } else {
+            report.write(network, plan.old_selection, plan.selection)
+          }
+      }
   }
 
   claim io.write_stdout.calls.size <= 1
@@ -60,9 +69,13 @@ fn main() -> u8 {
     }
   }
 
-  io.write_stdout(report.write(network, plan.old_selection, plan.selection)) catch e {
-    return io.report(3, "probes: the output is incomplete: {e}")
+  output = if options.sheet {
+    sheet.write(network, report.in_listed_order(plan.selection))
+  } else {
+    report.write(network, plan.old_selection, plan.selection)
   }
+
+  io.write_stdout(output) catch e { return io.report(3, "probes: the output is incomplete: {e}") }
 
   0
 }

@@ -318,3 +318,17 @@ test "a link finds its places under any spelling, and they're printed as declare
 
     """)
 }
+
+test "the sheet has the report's probes, in the same order" with scenarios {
+  lines = [
+    `{"sender":"Antofagasta","receiver":"Concepción","links":["atacama","ruta-5","ruta-68","submarino"],"result":"pending"}`,
+    `{"sender":"Santiago","receiver":"Concepción","links":["ruta-5","costa","submarino"],"result":"pending"}`,
+    `{"sender":"Santiago","receiver":"Punta Arenas","links":["ruta-68","submarino","lagos","austral"],"result":"pending"}`,
+    `{"sender":"Concepción","receiver":"Santiago","links":["maule"],"result":"pending"}`,
+  ]
+
+  with_tool(() => {
+    expect run_command("--sheet -", input: chile)
+      == CommandResult { stdout: lines.join("\n") + "\n" }
+  })
+}

@@ -24,7 +24,7 @@ pub fn write(network: Network, old_selection: [Probe], selection: [Probe]) -> Te
   sections.join("\n")
 }
 
-fn in_listed_order(probes: [Probe]) -> List<Probe> {
+pub fn in_listed_order(probes: [Probe]) -> List<Probe> {
   claim is_permutation(result, probes)
 
   probes.sorted_by(probe => (probe.sender, probe.receiver))
