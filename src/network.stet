@@ -8,7 +8,7 @@ import unicode
 pub type Allowance = Int where it >= 0
 pub type MaxHops = Int where it >= 1
 
-type Name = Text where is_printable(it), "can't be blank or have control characters"
+pub type Name = Text where is_printable(it), "can't be blank or have control characters"
 
 fn is_printable(name: Str) -> Bool {
   not name.is_blank() and not name.char_list().any(char => char.is_unsafe_to_print())
@@ -70,8 +70,8 @@ pub fn Network.parse(source: [u8]) -> Network {
   Network.from_file(json.decode_strict<NetworkFile>(source))
 }
 
-spec fn is_named(places: [Text], number: Int, name: Str) -> Bool {
-  places.get(number) is some(place) and key_of(place) == key_of(name)
+pub spec fn is_named(names: [Text], number: Int, name: Str) -> Bool {
+  names.get(number) is some(declared) and key_of(declared) == key_of(name)
 }
 
 spec fn Link.matches(self, entry: LinkEntry, places: [Text]) -> Bool {
@@ -143,4 +143,26 @@ fn Network.from_file(file: NetworkFile) -> Network {
 
   allowances = file.stations.map(station => station.allowance)
   Network { max_hops: file.max_hops, places, allowances, links }
+}
+
+// Finds a name's position in a list, however the name is spelled.
+pub type NameIndex { pub readonly names: List<Text>, numbers: Map<Text, Size> }
+  claim every key, number in @numbers { number < @names.size and key_of(@names[number]) == key }
+  claim every name in @names { @numbers.has(key_of(name)) }
+
+pub fn NameIndex.new(names: [Text]) -> NameIndex {
+  claim result.names == names
+
+  var numbers = Map<Text, Size>()
+  for at, name in names { numbers.put(key_of(name), at) }
+  NameIndex { names, numbers }
+}
+
+pub fn NameIndex.find(self, name: Str) -> Size? {
+  claim if result is some(number) { is_named(@names, number, name) }
+  claim if result is none {
+    every number in 0..@names.size { not is_named(@names, number, name) }
+  }
+
+  @numbers.get(key_of(name))
 }

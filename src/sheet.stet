@@ -1,11 +1,13 @@
 // A sheet lists a night's probes and their results, each as one line of JSON.
 import json { Json }
-import ./network { Network }
+import ./network { Name, NameIndex, Network, is_named }
 import ./probes { Probe }
 
 pub type Outcome = ok | failed | pending
 
-data Line { sender: Text, receiver: Text, links: List<Text>, outcome: Outcome }
+pub data Entry { probe: Probe, outcome: Outcome }
+
+data Line { sender: Name, receiver: Name, links: List<Name>, outcome: Outcome }
 
 Line is Json { outcome as "result" }
 
@@ -21,4 +23,53 @@ fn Line.pending(network: Network, probe: Probe) -> Line {
     links: probe.links.map(link => network.links[link].name),
     outcome: :pending,
   }
+}
+
+pub type Fault = malformed(json.Error) | unknown_place(Text) | unknown_link(Text) | impossible_path
+
+// `number` counts from 1, and counts blank lines too.
+pub data WrongLine { number: Int, fault: Fault }
+
+pub WrongLine is Shown {
+  fn text(self) -> LogLine {
+    match @fault {
+      :malformed(error) => "line {@number}: {error}"
+      :unknown_place(name) => "line {@number}: no station is named {name}"
+      :unknown_link(name) => "line {@number}: no link is named {name}"
+      :impossible_path =>
+        "line {@number}: the links aren't a possible path from the sender to the receiver"
+    }
+  }
+}
+
+pub fn parse(source: [u8], network: Network) -> List<Entry> {
+  claim if succeeds {
+    every entry in result { entry.probe.is_possible_in(network) }
+  }
+
+  places = NameIndex(network.places)
+  links = NameIndex(network.links.map(link => link.name))
+  var entries = List<Entry>()
+  for at, line in source.split('\n').list() {
+    if line.utf8() is some(text) and text.is_blank() { continue }
+    entry = parse_line(line, network, places, links) catch fault {
+      fail WrongLine { number: at + 1, fault }
+    }
+
+    entries.push(entry)
+  }
+
+  entries
+}
+
+fn parse_line(source: [u8], network: Network, places: NameIndex, links: NameIndex) -> Entry {
+  line = json.decode_strict<Line>(source) catch e { fail Fault.malformed(e) }
+  probe = Probe {
+    sender: places.find(line.sender) else fail Fault.unknown_place(line.sender),
+    receiver: places.find(line.receiver) else fail Fault.unknown_place(line.receiver),
+    links: line.links.map(name => links.find(name) else fail Fault.unknown_link(name)),
+  }
+
+  if not probe.is_route_in(network) { fail Fault.impossible_path }
+  Entry { probe, outcome: line.outcome }
 }
