@@ -1,6 +1,7 @@
 // Networks that the tests of several modules share.
 import ./network { Allowance, Link, Network }
 import ./probes { Probe }
+import ./sheet { Entry, Outcome }
 
 // The places that have an allowance are stations, and the rest are routers.
 pub fn network_of(allowances: [Allowance], ends: [(Size, Size)], max_hops: Int = 9) -> Network {
@@ -22,4 +23,9 @@ pub fn star(allowances: [Allowance]) -> Network { network_of(allowances, [(0, 3)
 
 pub fn probe(sender: Size, receiver: Size, links: [Size]) -> Probe {
   Probe { sender, receiver, links }
+}
+
+// For the tests that don't look at a probe's ends.
+pub fn entry(outcome: Outcome, links: [Size]) -> Entry {
+  Entry { probe: probe(0, 1, links), outcome }
 }
