@@ -1,50 +1,63 @@
-// probes [--sheet] NETWORK
+// probes [--sheet] [--results SHEET] NETWORK
 //
-// Reads a network, and prints the probes to send, the table of suspects and both costs.
+// Reads a network, and prints the probes to send, the table of suspects and both costs. Given a
+// sheet of results, it says which links are down instead.
 import cli
 import glue
 import io
 import json
 import tasks
+import ./findings { Findings }
 import ./network { Mistake, Network }
 import ./old_planner { WrongAnswer }
 import ./plan { Plan }
 import ./report
-import ./sheet
+import ./sheet { WrongLine }
 
 // Chooses a small set of probes that pinpoints any single failed link.
 data Options {
-  sheet: Bool,              // print only the probes, as lines of JSON to fill in
-  network: cli.FileOrDash,  // the network's JSON file, or - for standard input
+  sheet: Bool,               // print only the probes, as lines of JSON to fill in
+  results: cli.FileOrDash?,  // diagnose this filled-in sheet, or - for standard input
+  network: cli.FileOrDash,   // the network's JSON file, or - for standard input
 }
+  where not (results is some(file) and file.path() is none and network.path() is none),
+    "SHEET and NETWORK can't both be standard input"
 
-Options is cli.Cli { network as "NETWORK" }
+Options is cli.Cli { results as "--results SHEET", network as "NETWORK" }
 
 fn main() -> u8 {
-  // The plan is made for the network that was read, and what's written is that plan's report, or
-  // the sheet of its probes in the report's order.
+  // What's written is the plan or the diagnosis that was asked for, of the inputs that were read.
   claim before Network.parse(source) { last io.Reader.read_all returned input and source == input }
-  claim before Plan.new(network) { last Network.parse returned parsed and network == parsed }
+  claim before plan_for(network, as_sheet) {
+    last Network.parse returned parsed
+      and network == parsed
+      and last cli.read<Options> returned asked
+      and asked.results is none
+      and as_sheet == asked.sheet
+  }
+
+  claim before diagnosis_for(network, sheet_source) {
+    last Network.parse returned parsed
+      and network == parsed
+      and last io.Reader.read_all returned input
+      and sheet_source == input
+      and last cli.read<Options> returned asked
+      and asked.results is not none
+  }
+
   claim before io.write_stdout(output) {
-    last cli.read<Options> returned asked
-      and any Plan.new(network) returned plan {
-        output
-          == if asked.sheet {
-            sheet.write(network, report.in_listed_order(plan.selection))
-          } else {
-            report.write(network, plan.old_selection, plan.selection)
-          }
-      }
+    (last plan_for returned text and output == text)
+      or (last diagnosis_for returned text and output == text)
   }
 
   claim io.write_stdout.calls.size <= 1
   claim never uses Stdout except [io.write_stdout, cli.read, cli.report]
 
-  // Once the command line is accepted, it writes the report unless a stage fails, and the exit code
+  // Once the command line is accepted, it writes its output unless a stage fails, and the exit code
   // says which one did.
   claim cli.read failed _
     or (result == 0 and io.write_stdout returned _)
-    or (result == 1 and Network.parse failed _)
+    or (result == 1 and (Network.parse failed _ or sheet.parse failed _))
     or (result == 2 and (io.reader_or_stdin failed _ or io.Reader.read_all failed _))
     or (result == 3 and io.write_stdout failed _)
     or (result == 4 and Plan.new failed _)
@@ -61,21 +74,54 @@ fn main() -> u8 {
     }
   }
 
-  plan = Plan(network) catch e {
+  output = (if options.results is some(file) {
+    diagnosis_for(network, io.reader_or_stdin(file.path()).read_all())
+  } else {
+    plan_for(network, options.sheet)
+  }) catch e {
     return match e {
+      io.Error(error) => io.report(2, "probes: {error}")
+      WrongLine(line) => io.report(1, "probes: invalid sheet: {line}")
       glue.LibraryError(error) => io.report(4, "probes: the old module failed: {error}")
       tasks.StopReport(stop) => io.report(4, "probes: the old module gave no answer: {stop}")
       WrongAnswer(wrong) => io.report(4, "probes: the old module is at fault: {wrong.message}")
     }
   }
 
-  output = if options.sheet {
-    sheet.write(network, report.in_listed_order(plan.selection))
-  } else {
-    report.write(network, plan.old_selection, plan.selection)
-  }
-
   io.write_stdout(output) catch e { return io.report(3, "probes: the output is incomplete: {e}") }
 
   0
+}
+
+fn plan_for(network: Network, as_sheet: Bool) -> Text {
+  // It's the report of this network's plan, or the sheet of its probes in the report's order.
+  claim before Plan.new(planned) { planned == network }
+  claim if succeeds {
+    last Plan.new returned plan
+      and result
+        == if as_sheet {
+          sheet.write(network, report.in_listed_order(plan.selection))
+        } else {
+          report.write(network, plan.old_selection, plan.selection)
+        }
+  }
+
+  plan = Plan(network)
+  if as_sheet {
+    return sheet.write(network, report.in_listed_order(plan.selection))
+  }
+
+  report.write(network, plan.old_selection, plan.selection)
+}
+
+fn diagnosis_for(network: Network, sheet_source: [u8]) -> Text {
+  claim if succeeds {
+    result == report.write_diagnosis(
+      network,
+      Findings(sheet.parse(sheet_source, network), network.links.size),
+    )
+  }
+
+  entries = sheet.parse(sheet_source, network)
+  report.write_diagnosis(network, Findings(entries, network.links.size))
 }

@@ -1,7 +1,7 @@
 // These tests run the real main, with the real Python module, on a simulated machine.
 import sim
 import system { FakeDisk, FakeEnv, FakeLog, FakeStdout }
-import server/scenarios { CommandResult, run_command, start_command }
+import server/scenarios { CommandResult, run_command, start_command, write_file }
 import ./old_planner { OldPlanner, PythonAnswer }
 
 const chile: [u8] = embed "../examples/chile.json"
@@ -319,16 +319,89 @@ test "a link finds its places under any spelling, and they're printed as declare
     """)
 }
 
-test "the sheet has the report's probes, in the same order" with scenarios {
-  lines = [
-    `{"sender":"Antofagasta","receiver":"Concepción","links":["atacama","ruta-5","ruta-68","submarino"],"result":"pending"}`,
-    `{"sender":"Santiago","receiver":"Concepción","links":["ruta-5","costa","submarino"],"result":"pending"}`,
-    `{"sender":"Santiago","receiver":"Punta Arenas","links":["ruta-68","submarino","lagos","austral"],"result":"pending"}`,
-    `{"sender":"Concepción","receiver":"Santiago","links":["maule"],"result":"pending"}`,
-  ]
+// A line of a sheet, whose links are given with spaces between them.
+fn line(sender: Str, receiver: Str, links: Str, outcome: Str) -> Text {
+  ends = "\"sender\":\"{sender}\",\"receiver\":\"{receiver}\""
+  "\{{ends},\"links\":[\"{links.replace(" ", `","`)}\"],\"result\":\"{outcome}\"}\n"
+}
 
+// The example's own sheet, with these results.
+fn chile_sheet(first: Str, second: Str, third: Str, fourth: Str) -> Text {
+  line("Antofagasta", "Concepción", "atacama ruta-5 ruta-68 submarino", first)
+    + line("Santiago", "Concepción", "ruta-5 costa submarino", second)
+    + line("Santiago", "Punta Arenas", "ruta-68 submarino lagos austral", third)
+    + line("Concepción", "Santiago", "maule", fourth)
+}
+
+test "the sheet has the report's probes, in the same order" with scenarios {
   with_tool(() => {
     expect run_command("--sheet -", input: chile)
-      == CommandResult { stdout: lines.join("\n") + "\n" }
+      == CommandResult { stdout: chile_sheet("pending", "pending", "pending", "pending") }
+  })
+}
+
+fn expect_diagnosis(night: Str, diagnosis: Str) {
+  with_tool(() => {
+    write_file("night.jsonl", night)
+    expected = CommandResult { stdout: diagnosis }
+    expect run_command("--results night.jsonl chile.json") == expected
+    expect run_command("--results - chile.json", input: night) == expected
+    expect run_command("--results night.jsonl -", input: chile) == expected
+  })
+}
+
+test "two links are found to be down, though the table has no row for them" with scenarios {
+  night = chile_sheet("failed", "ok", "failed", "failed")
+    + line("Antofagasta", "Valparaíso", "atacama costa", "ok")
+    + line("Valparaíso", "Santiago", "ruta-68", "failed")
+    + line("Santiago", "Concepción", "maule", "failed")
+    + line("Concepción", "Punta Arenas", "lagos austral", "ok")
+
+  expect_diagnosis(night, "up: 6 of 8\ndown: ruta-68, maule\ntable: no row\n")
+}
+
+test "a lost probe is a stray, and a suspect may be waiting for a pending one" with scenarios {
+  night = line("Antofagasta", "Concepción", "atacama ruta-5 ruta-68 submarino", "ok")
+    + line("Santiago", "Concepción", "ruta-5 costa submarino", "failed")
+    + line("Santiago", "Punta Arenas", "ruta-68 submarino lagos austral", "pending")
+    + line("Santiago", "Valparaíso", "ruta-68", "failed")
+    + line("Valparaíso", "Antofagasta", "costa atacama", "pending")
+
+  expect_diagnosis(night, """
+    up: 4 of 8
+    suspect: costa
+    unchecked: maule, lagos, austral
+    stray: 4
+    table: no row
+
+    """)
+}
+
+test "links that every path crosses together stay suspects" with scenarios {
+  night = chile_sheet("ok", "ok", "failed", "ok")
+    + line("Concepción", "Punta Arenas", "lagos austral", "failed")
+  expect_diagnosis(night, "up: 6 of 8\nsuspect: lagos, austral\ntable: ambiguous: lagos, austral\n")
+}
+
+test "a wrong line exits with 1, and is named by its number" with scenarios {
+  night = line("Concepción", "Santiago", "maule", "ok")
+    + "\n"
+    + line("Antofagasta", "Concepción", "atacama maule", "failed")
+  with_tool(() => {
+    expect run_command("--results - chile.json", input: night) == CommandResult {
+      exit_code: 1,
+      stderr: "probes: invalid sheet: line 3: the links aren't a possible path from the sender to the receiver\n",
+    }
+  })
+}
+
+test "an unreadable sheet exits with 2, and so does - for both inputs" with scenarios {
+  with_tool(() => {
+    expect run_command("--results x chile.json")
+      == CommandResult { exit_code: 2, stderr: "probes: \"x\": no such file or folder\n" }
+    expect run_command("--results - -", input: chile) == CommandResult {
+      exit_code: 2,
+      stderr: "probes: SHEET and NETWORK can't both be standard input (see --help)\n",
+    }
   })
 }

@@ -1,7 +1,8 @@
-// Writes the probe list, the table of suspects and both costs, as text.
+// Writes a plan's probe list, table of suspects and both costs, or a night's diagnosis, as text.
 import json
 import unicode
 import ./diagnosis { Signature, outcome_count, signature_of, suspect_table, tells_apart }
+import ./findings { Findings, State }
 import ./network { Network }
 import ./probes { Probe, has_no_repeats, hop_count }
 
@@ -122,14 +123,23 @@ fn Row.line(self, network: Network) -> Text {
     } else {
       @failed.map(number => signed_decimal(number)).join(", ")
     })
-      + (if @failures.size > 1 { " -> ambiguous: " } else { " -> " })
-      + @failures.map(failure => failure_label(network, failure)).join(", ")
+      + " -> "
+      + row_suspects(network, @failures)
       + "\n"
 
   failed = if @failed.is_empty() { "none" } else { @failed.map(number => "{number}").join(", ") }
-  warning = if @failures.size > 1 { "ambiguous: " } else { "" }
-  names = @failures.map(failure => failure_label(network, failure))
-  "{failed} -> {warning}{names.join(", ")}\n"
+  "{failed} -> {row_suspects(network, @failures)}\n"
+}
+
+// What follows the table's arrow.
+fn row_suspects(network: Network, failures: [Size]) -> Text {
+  claim result
+    == (if failures.size > 1 { "ambiguous: " } else { "" })
+      + failures.map(failure => failure_label(network, failure)).join(", ")
+
+  warning = if failures.size > 1 { "ambiguous: " } else { "" }
+  names = failures.map(failure => failure_label(network, failure))
+  "{warning}{names.join(", ")}"
 }
 
 fn costs(network: Network, old_selection: [Probe], selection: [Probe]) -> Text {
@@ -143,6 +153,34 @@ fn cost_row(title: Str, probes: [Probe], link_count: Size) -> List<Text> {
   rows = suspect_table(probes, link_count)
   pinpointed = rows.count((failed, failures) => not failed.is_empty() and failures.size == 1)
   [title, "{probes.size}", "{hop_count(probes)}", "{pinpointed} of {link_count}"]
+}
+
+pub fn write_diagnosis(network: Network, findings: Findings) -> Text {
+  Findings { states, strays, single_failures } = findings
+  row = if single_failures.is_empty() { "no row" } else { row_suspects(network, single_failures) }
+  "up: {states.count(state => state == :up)} of {states.size}\n"
+    + list_line("down", links_that_are(:down, states, network))
+    + list_line("suspect", links_that_are(:suspect, states, network))
+    + list_line("unchecked", links_that_are(:unchecked, states, network))
+    + list_line("stray", strays.map(at => "{at + 1}"))
+    + "table: {row}\n"
+}
+
+fn links_that_are(wanted: State, states: [State], network: Network) -> List<Text> {
+  claim result == range_list(0, states.size)
+    .filter(link => states[link] == wanted)
+    .map(link => label(network.links[link].name))
+
+  var labels = List<Text>()
+  for link, state in states {
+    if state == wanted { labels.push(label(network.links[link].name)) }
+  }
+
+  labels
+}
+
+fn list_line(title: Str, items: [Text]) -> Text {
+  if items.is_empty() { "" } else { "{title}: {items.join(", ")}\n" }
 }
 
 fn failure_label(network: Network, failure: Size) -> Text {
