@@ -3,6 +3,8 @@ import sim
 import system { FakeDisk, FakeEnv, FakeLog, FakeStdout }
 import server/scenarios { CommandResult, run_command, start_command, write_file }
 import ./old_planner { OldPlanner, PythonAnswer }
+import ./probes { Probe }
+import ./samples { probe }
 
 const chile: [u8] = embed "../examples/chile.json"
 
@@ -65,13 +67,19 @@ test "lost output exits with 3" with scenarios {
   })
 }
 
-type BrokenPlanner = raises | dies | selects_unlisted
+type BrokenPlanner = raises | dies | answers_wrongly
 
 BrokenPlanner is OldPlanner {
   fn list_and_select(self, _network: Network) -> PythonAnswer fails glue.LibraryError {
     if self is :raises { fail glue.LibraryError { message: "MemoryError" } }
     if self is :dies { panic("the library's process ended") }
     PythonAnswer { paths: [], selected: [0] }
+  }
+
+  // Unless it raises or dies, it lists a path that has no links.
+  fn list_paths(self, network: Network) -> List<Probe> fails glue.LibraryError {
+    _ = @list_and_select(network)
+    [probe(0, 1, [])]
   }
 }
 

@@ -4,12 +4,21 @@ import probe_paths
 from stet import Network, Probe, PythonAnswer
 
 
-def list_and_select(network: Network) -> PythonAnswer:
+def _old_paths(network):
     stations = range(len(network.allowances))
     links = [(link.from_, link.to) for link in network.links]
-    paths = probe_paths.list_paths(stations, links, network.max_hops)
-    selected = probe_paths.select_in_order(paths, len(links), network.allowances)
-    return PythonAnswer(
-        paths=[Probe(path.sender, path.receiver, list(path.links)) for path in paths],
-        selected=selected,
-    )
+    return probe_paths.list_paths(stations, links, network.max_hops)
+
+
+def _as_probes(paths):
+    return [Probe(path.sender, path.receiver, list(path.links)) for path in paths]
+
+
+def list_and_select(network: Network) -> PythonAnswer:
+    paths = _old_paths(network)
+    selected = probe_paths.select_in_order(paths, len(network.links), network.allowances)
+    return PythonAnswer(paths=_as_probes(paths), selected=selected)
+
+
+def list_paths(network: Network) -> list[Probe]:
+    return _as_probes(_old_paths(network))

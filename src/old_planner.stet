@@ -11,6 +11,9 @@ pub data PythonAnswer { paths: List<Probe>, selected: List<Size> }
 pub port OldPlanner {
   // Both stages are in one call, so that the paths only have to leave Python once.
   list_and_select(network: Network) readonly -> PythonAnswer fails glue.LibraryError
+
+  // The first stage alone, for a diagnosis, which has no use for the old selection.
+  list_paths(network: Network) readonly -> List<Probe> fails glue.LibraryError
 }
 
 // Every possible path, and the ones that the old module would have probed.
@@ -79,4 +82,20 @@ pub fn run(network: Network) -> OldPlan {
   }
 
   OldPlan { paths, selection }
+}
+
+// Returns every possible path, in the old module's order.
+pub fn list_paths(network: Network) -> List<Probe> {
+  claim before OldPlanner.list_paths(asked) { asked == network }
+  claim if succeeds {
+    any OldPlanner.list_paths(_) returned answer { result == answer }
+  }
+
+  claim if succeeds {
+    every path in result { path.is_possible_in(network) }
+  }
+
+  paths = tasks.isolated(() => OldPlanner.list_paths(network))  // It's isolated as in `ask`.
+  if not paths.all(path => path.is_route_in(network)) { fail WrongAnswer.false_path }
+  paths
 }
