@@ -1,13 +1,14 @@
 // probes [--sheet] [--results SHEET] NETWORK
 //
 // Reads a network, and prints the probes to send, the table of suspects and both costs. Given a
-// sheet of results, it says which links are down instead.
+// sheet of results, it says which links are down instead, and which probes to send next.
 import cli
 import glue
 import io
 import json
 import tasks
 import ./findings { Findings }
+import ./follow_ups
 import ./network { Mistake, Network }
 import ./old_planner { WrongAnswer }
 import ./plan { Plan }
@@ -17,7 +18,7 @@ import ./sheet { WrongLine }
 // Chooses a small set of probes that pinpoints any single failed link.
 data Options {
   sheet: Bool,               // print only the probes, as lines of JSON to fill in
-  results: cli.FileOrDash?,  // diagnose this filled-in sheet, or - for standard input
+  results: cli.FileOrDash?,  // say which links are down, from this filled-in sheet
   network: cli.FileOrDash,   // the network's JSON file, or - for standard input
 }
   where not (results is some(file) and file.path() is none and network.path() is none),
@@ -36,13 +37,14 @@ fn main() -> u8 {
       and as_sheet == asked.sheet
   }
 
-  claim before diagnosis_for(network, sheet_source) {
+  claim before diagnosis_for(network, sheet_source, as_sheet) {
     last Network.parse returned parsed
       and network == parsed
       and last io.Reader.read_all returned input
       and sheet_source == input
       and last cli.read<Options> returned asked
       and asked.results is not none
+      and as_sheet == asked.sheet
   }
 
   claim before io.write_stdout(output) {
@@ -60,7 +62,7 @@ fn main() -> u8 {
     or (result == 1 and (Network.parse failed _ or sheet.parse failed _))
     or (result == 2 and (io.reader_or_stdin failed _ or io.Reader.read_all failed _))
     or (result == 3 and io.write_stdout failed _)
-    or (result == 4 and Plan.new failed _)
+    or (result == 4 and (Plan.new failed _ or old_planner.list_paths failed _))
 
   options = cli.read<Options>("probes") catch e { return cli.report(e) }
   source = io.reader_or_stdin(options.network.path()).read_all() catch e {
@@ -75,7 +77,7 @@ fn main() -> u8 {
   }
 
   output = (if options.results is some(file) {
-    diagnosis_for(network, io.reader_or_stdin(file.path()).read_all())
+    diagnosis_for(network, io.reader_or_stdin(file.path()).read_all(), options.sheet)
   } else {
     plan_for(network, options.sheet)
   }) catch e {
@@ -114,14 +116,29 @@ fn plan_for(network: Network, as_sheet: Bool) -> Text {
   report.write(network, plan.old_selection, plan.selection)
 }
 
-fn diagnosis_for(network: Network, sheet_source: [u8]) -> Text {
+fn diagnosis_for(network: Network, sheet_source: [u8], as_sheet: Bool) -> Text {
+  // The findings and the follow-ups are those of this sheet, on this network.
+  claim before follow_ups.propose(asked, entries, states) {
+    asked == network
+      and entries == sheet.parse(sheet_source, network)
+      and states == Findings(entries, network.links.size).states
+  }
+
   claim if succeeds {
-    result == report.write_diagnosis(
-      network,
-      Findings(sheet.parse(sheet_source, network), network.links.size),
-    )
+    last follow_ups.propose(_, entries, _) returned proposed
+      and result
+        == if as_sheet {
+          sheet.write(network, proposed)
+        } else {
+          report.write_diagnosis(network, Findings(entries, network.links.size))
+            + report.write_follow_ups(network, proposed, entries.size)
+        }
   }
 
   entries = sheet.parse(sheet_source, network)
-  report.write_diagnosis(network, Findings(entries, network.links.size))
+  findings = Findings(entries, network.links.size)
+  proposed = follow_ups.propose(network, entries, findings.states)
+  if as_sheet { return sheet.write(network, proposed) }
+  report.write_diagnosis(network, findings)
+    + report.write_follow_ups(network, proposed, entries.size)
 }

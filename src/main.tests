@@ -413,3 +413,84 @@ test "an unreadable sheet exits with 2, and so does - for both inputs" with scen
     }
   })
 }
+
+test "follow-ups are listed after the diagnosis, numbered on from the sheet" with scenarios {
+  expect_diagnosis(chile_sheet("failed", "ok", "failed", "ok"), """
+    up: 4 of 8
+    suspect: atacama, ruta-68, lagos, austral
+    table: ruta-68
+
+    probe  sender       receiver        links
+    5      Antofagasta  Valparaíso      atacama, costa
+    6      Valparaíso   Santiago        ruta-68
+    7      Concepción   "Punta Arenas"  lagos, austral
+
+    """)
+}
+
+test "with both options, only the follow-ups are printed, as pending lines" with scenarios {
+  with_tool(() => {
+    command = "--sheet --results - chile.json"
+    expect run_command(command, input: chile_sheet("failed", "failed", "ok", "ok"))
+      == CommandResult {
+        stdout: line("Antofagasta", "Valparaíso", "atacama costa", "pending")
+          + line("Valparaíso", "Santiago", "costa ruta-5", "pending"),
+      }
+
+    expect run_command(command, input: chile_sheet("ok", "ok", "ok", "ok")) == CommandResult {}
+  })
+}
+
+test "a sheet may respell names and exceed an allowance, but a follow-up may not" with scenarios {
+  network = """
+    \{"max_hops": 1,
+     "stations": [
+       \{"name": "Ñuble", "allowance": 1},
+       \{"name": "Talca", "allowance": 1},
+       \{"name": "Linares", "allowance": 0}],
+     "links": [
+       \{"name": "sur", "from": "Ñuble", "to": "Linares"},
+       \{"name": "ruta 5", "from": "Ñuble", "to": "Talca"}]}
+    """
+
+  night = """
+    \{"sender": "N\\u0303uble", "receiver": "Linares", "links": ["sur"], "result": "failed"}
+
+    \{"result": "failed", "links": ["ruta 5"], "sender": "Ñuble", "receiver": "Talca"}
+
+    """
+
+  diagnosis = """
+    up: 0 of 2
+    suspect: sur, "ruta 5"
+    table: no row
+
+    probe  sender  receiver  links
+    3      Talca   Ñuble     "ruta 5"
+
+    """
+
+  with_tool(() => {
+    write_file("night.jsonl", night)
+    expect run_command("--results night.jsonl -", input: network)
+      == CommandResult { stdout: diagnosis }
+  })
+}
+
+test "if the old module goes wrong, only a diagnosis that needs follow-ups exits with 4"
+    with Env = FakeEnv.new(),
+      Fs, Disk = FakeDisk.new(),
+      Log = FakeLog.new(),
+      Stdout, Console = FakeStdout.new() {
+  sim.allow_panics(1)
+  Fs.files["chile.json"] = chile
+  Env.arguments = ["--results", "night.jsonl", "chile.json"]
+  with OldPlanner = each(BrokenPlanner.all) {
+    Fs.files["night.jsonl"] = chile_sheet("ok", "ok", "ok", "failed").into_bytes()
+    expect main() == 4
+    expect Stdout.out.is_empty() and Log.lines.size == 1
+
+    Fs.files["night.jsonl"] = chile_sheet("ok", "ok", "ok", "ok").into_bytes()
+    expect main() == 0
+  }
+}

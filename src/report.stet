@@ -9,7 +9,7 @@ import ./probes { Probe, has_no_repeats, hop_count }
 pub fn write(network: Network, old_selection: [Probe], selection: [Probe]) -> Text {
   // The table refers to probes by their numbers, so both have to use this one order.
   claim result
-    == probe_list(network, in_listed_order(selection))
+    == probe_list(network, in_listed_order(selection), 0)
       + "\n"
       + suspects(network, in_listed_order(selection))
       + "\n"
@@ -17,7 +17,7 @@ pub fn write(network: Network, old_selection: [Probe], selection: [Probe]) -> Te
 
   listed = in_listed_order(selection)
   sections = [
-    probe_list(network, listed),
+    probe_list(network, listed, 0),
     suspects(network, listed),
     costs(network, old_selection, selection),
   ]
@@ -31,19 +31,20 @@ pub fn in_listed_order(probes: [Probe]) -> List<Probe> {
   probes.sorted_by(probe => (probe.sender, probe.receiver))
 }
 
-fn probe_list(network: Network, probes: [Probe]) -> Text {
-  claim result == unicode.format_table(probe_cells(network, probes), [])
+// The numbers go on from those of `earlier` other probes.
+fn probe_list(network: Network, probes: [Probe], earlier: Size) -> Text {
+  claim result == unicode.format_table(probe_cells(network, probes, earlier), [])
 
-  unicode.format_table(probe_cells(network, probes), [])
+  unicode.format_table(probe_cells(network, probes, earlier), [])
 }
 
-fn probe_cells(network: Network, probes: [Probe]) -> List<List<Text>> {
-  // Below the header, each probe has one line, and their numbers count from 1.
+fn probe_cells(network: Network, probes: [Probe], earlier: Size) -> List<List<Text>> {
+  // Below the header, each probe has one line, and their numbers count from `earlier + 1`.
   claim result.size == probes.size + 1
   claim every number in 1..=probes.size {
     probe = probes[number - 1]
     result[number] is [digits, sender, receiver, links]
-      and parsed_int(digits) == number
+      and parsed_int(digits) == earlier + number
       and sender == label(network.places[probe.sender])
       and receiver == label(network.places[probe.receiver])
       and links == probe.links.map(link => label(network.links[link].name)).join(", ")
@@ -54,7 +55,7 @@ fn probe_cells(network: Network, probes: [Probe]) -> List<List<Text>> {
     sender = label(network.places[probe.sender])
     receiver = label(network.places[probe.receiver])
     links = probe.links.map(link => label(network.links[link].name))
-    rows.push(["{at + 1}", sender, receiver, links.join(", ")])
+    rows.push(["{earlier + at + 1}", sender, receiver, links.join(", ")])
   }
 
   rows
@@ -164,6 +165,11 @@ pub fn write_diagnosis(network: Network, findings: Findings) -> Text {
     + list_line("unchecked", links_that_are(:unchecked, states, network))
     + list_line("stray", strays.map(at => "{at + 1}"))
     + "table: {row}\n"
+}
+
+// Returns what comes after a diagnosis, for a sheet with this many probes.
+pub fn write_follow_ups(network: Network, follow_ups: [Probe], sheet_size: Size) -> Text {
+  if follow_ups.is_empty() { "" } else { "\n" + probe_list(network, follow_ups, sheet_size) }
 }
 
 fn links_that_are(wanted: State, states: [State], network: Network) -> List<Text> {

@@ -53,7 +53,7 @@ test "the probe list keeps every character that a name may have" {
 
   var network = network_of([1, 0], [(0, 1)])
   network.links[0].name = name
-  expect probe_list(network, [probe(0, 1, [0])]).ends_with("  {label(name)}\n")
+  expect probe_list(network, [probe(0, 1, [0])], 0).ends_with("  {label(name)}\n")
 }
 
 test "a diagnosis has its lines in order, with names quoted as in the table" {
