@@ -21,7 +21,7 @@ PROBE_LINE = rf"(\d+)  +({NAME})  +({NAME})  +({NAME}(?:, {NAME})*)"
 TABLE_LINE = rf"(none|\d+(?:, \d+)*) -> (ambiguous: )?({SUSPECT}(?:, {SUSPECT})*)"
 
 
-def run(allowances, links, max_hops):
+def run(allowances, links, max_hops, *options):
     network = {
         "max_hops": max_hops,
         "stations": [{"name": name, "allowance": count} for name, count in allowances.items()],
@@ -29,7 +29,7 @@ def run(allowances, links, max_hops):
         "links": [{"name": name, "from": a, "to": b} for name, (a, b) in links.items()],
     }
     return subprocess.check_output(
-        [os.environ["PROGRAM"], "-"], input=json.dumps(network), encoding="utf-8"
+        [os.environ["PROGRAM"], *options, "-"], input=json.dumps(network), encoding="utf-8"
     )
 
 
@@ -45,9 +45,9 @@ def read_name(label):
     return json.loads(label) if label.startswith('"') else label
 
 
-def read_probes(lines):
+def read_probes(lines, first_number=1):
     probes = []
-    for expected_number, line in enumerate(lines, 1):
+    for expected_number, line in enumerate(lines, first_number):
         number, sender, receiver, route = fields(PROBE_LINE, line)
         assert int(number) == expected_number, line
         names = [read_name(label) for label in re.findall(NAME, route)]

@@ -1,8 +1,9 @@
 #!/usr/bin/env python3
-"""Checks the printed reports of many small networks, whose names are easy to misread."""
+"""Checks the reports and diagnoses of many small networks, whose names are easy to misread."""
 
 import random
 
+from nights import check_any_sheet, check_night
 from read_back import check, run
 
 NAMES = [
@@ -28,6 +29,10 @@ for seed in range(150):
         check(*network)
         if seed % 10 == 0:
             assert run(*network) == run(*network)
+        if seed % 3 == 0:
+            check_night(network, rng, broken_count=rng.randrange(4))
+        ample = {name: 3 * allowance for name, allowance in allowances.items()}
+        check_any_sheet((ample, *network[1:]), rng)
     except Exception as error:
         error.add_note(f"The network was {network}")
         raise

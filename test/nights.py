@@ -1,0 +1,136 @@
+"""Plays nights on a network, and checks each diagnosis against a slow model and rules 10 to 12.
+
+A network is the arguments of read_back.run, and a sheet is a list of its lines' objects.
+"""
+
+import json
+import pathlib
+import re
+from collections import Counter
+
+from read_back import NO_FAILURE, probe_paths, read_probes, run
+
+
+def line_of(probe, result):
+    sender, receiver, links = probe
+    return {"sender": sender, "receiver": receiver, "links": links, "result": result}
+
+
+def possible_paths(allowances, links, max_hops):
+    names = list(links)
+    paths = probe_paths.list_paths(list(allowances), list(links.values()), max_hops)
+    return [path._replace(links=[names[link] for link in path.links]) for path in paths]
+
+
+def save(sheet):
+    pathlib.Path("sheet.jsonl").write_text("".join(json.dumps(line) + "\n" for line in sheet))
+    return "sheet.jsonl"
+
+
+def read_sheet(text):
+    return [json.loads(line) for line in text.splitlines()]
+
+
+def label(name):
+    if name is NO_FAILURE:
+        return "no failure"
+    return json.dumps(name, ensure_ascii=False) if re.search(r'[\s,:"]', name) else name
+
+
+def model(network, sheet):
+    """Returns the diagnosis's lines, the links that are up and down, and the follow-ups."""
+    allowances, links, _ = network
+
+    def crossed(*results):
+        return {link for line in sheet if line["result"] in results for link in line["links"]}
+
+    up = crossed("ok")
+    failed = {at: line for at, line in enumerate(sheet, 1) if line["result"] == "failed"}
+    open_links = {at: set(line["links"]) - up for at, line in failed.items()}
+    down = [link for link in links if list(open_links.values()).count({link}) >= 2]
+    suspects = [link for link in links if link in crossed("failed") - up and link not in down]
+    answered = [line for line in sheet if line["result"] != "pending"]
+    row = [
+        label(failure)
+        for failure in [*links, NO_FAILURE]
+        if all((failure in line["links"]) == (line["result"] == "failed") for line in answered)
+    ]
+    lists = {
+        "down": [label(link) for link in down],
+        "suspect": [label(link) for link in suspects],
+        "unchecked": [label(link) for link in links if link not in crossed("ok", "failed")],
+        "stray": [str(at) for at in failed if not open_links[at]],
+    }
+    lines = [f"up: {len(up)} of {len(links)}"]
+    lines += [f"{title}: {', '.join(items)}" for title, items in lists.items() if items]
+    lines.append("table: " + "ambiguous: " * (len(row) > 1) + (", ".join(row) or "no row"))
+
+    paths, follow_ups = possible_paths(*network), []
+    for suspect in suspects:
+        if suspect in crossed("pending") or any(suspect in path.links for path in follow_ups):
+            continue
+        sent = Counter([line["sender"] for line in sheet] + [path.sender for path in follow_ups])
+        usable = [
+            path
+            for path in paths
+            if suspect in path.links
+            and sent[path.sender] < allowances[path.sender]
+            and sum(bool(held) and held <= set(path.links) for held in open_links.values()) < 2
+        ]
+        usable.sort(key=lambda path: (len(set(path.links) - up), len(path.links)))
+        follow_ups += usable[:1]
+    return lines, up, set(down), follow_ups
+
+
+def check_diagnosis(network, sheet):
+    """Returns the diagnosis's lines, the links that are up and down, and the follow-ups."""
+    lines, up, down, follow_ups = model(network, sheet)
+    diagnosis, *probe_list = run(*network, "--results", save(sheet)).split("\n\n")
+    assert diagnosis.splitlines() == lines, (sheet, diagnosis, lines)
+    assert len(probe_list) == bool(follow_ups), (sheet, probe_list)
+    if follow_ups:
+        listed = read_probes(probe_list[0].splitlines()[1:], first_number=len(sheet) + 1)
+        assert listed == follow_ups, (sheet, listed, follow_ups)
+
+    pending = read_sheet(run(*network, "--sheet", "--results", save(sheet)))
+    assert pending == [line_of(path, "pending") for path in follow_ups], (sheet, pending)
+
+    # Rule 11.
+    sent = Counter(line["sender"] for line in sheet + pending)
+    assert all(sent[line["sender"]] <= network[0][line["sender"]] for line in pending)
+    return lines, up, down, follow_ups
+
+
+def check_night(network, rng, broken_count):
+    """Sends the plan's probes and then its follow-ups, with some links broken and a probe lost."""
+    probe_lines, table_lines, _ = [part.splitlines()[1:] for part in run(*network).split("\n\n")]
+    probes = read_probes(probe_lines)
+    assert read_sheet(run(*network, "--sheet")) == [line_of(probe, "pending") for probe in probes]
+
+    broken = set(rng.sample(list(network[1]), min(broken_count, len(network[1]))))
+    lost = rng.randrange(2 * len(probes) + 1)
+    sheet = []
+    for round_number in range(3):
+        for probe in probes:
+            fails = len(sheet) == lost or broken & set(probe.links)
+            sheet.append(line_of(probe, "failed" if fails else "ok"))
+        lines, up, down, probes = check_diagnosis(network, sheet)
+
+        # Rule 10.
+        assert down <= broken and not up & broken, (sheet, broken)
+
+        # Rule 12.
+        if round_number == 0:
+            table = dict(line.split(" -> ", 1) for line in table_lines)
+            failed = [str(at) for at, line in enumerate(sheet, 1) if line["result"] == "failed"]
+            assert lines[-1] == "table: " + table.get(", ".join(failed) or "none", "no row")
+        if not probes:
+            break
+
+
+def check_any_sheet(network, rng):
+    """Draws probes and results freely, with repeats and no regard for the allowances."""
+    paths = possible_paths(*network)
+    probes = rng.choices(paths, k=rng.randrange(9)) if paths else []
+    results = ["ok", "pending", "failed", "failed", "failed"]
+    check_diagnosis(network, [line_of(probe, rng.choice(results)) for probe in probes])
