@@ -1,5 +1,7 @@
 """The Python side of old_planner.stet, which calls legacy/probe_paths.py."""
 
+import gc
+
 import probe_paths
 from stet import Network, Probe, PythonAnswer
 
@@ -21,4 +23,7 @@ def list_and_select(network: Network) -> PythonAnswer:
 
 
 def list_paths(network: Network) -> list[Probe]:
+    # In a dense mesh, listing is nearly all of a plan's time, and a diagnosis has to beat that.
+    # The paths have no cycles of references, so searching them for garbage only slows it down.
+    gc.disable()
     return _as_probes(_old_paths(network))

@@ -2,8 +2,10 @@
 """Runs the built program on large networks, and checks the rules from what it prints."""
 
 import random
+import time
 
-from read_back import check
+from nights import check_night, line_of, possible_paths, read_sheet, save
+from read_back import check, run
 
 
 def mesh(place_count, link_count, seed=1):
@@ -39,3 +41,24 @@ assert check(stations, chain, max_hops=1) == (1999, 2000)
 # One station sends every probe, so Python has to be given all of a huge allowance.
 parallel = {f"link{at}": ("place0", "place1") for at in range(200)}
 assert check({"place0": 0, "place1": 2**63 - 1}, parallel, max_hops=1) == (200, 200)
+
+for seed in range(12):
+    network = every_other_place(60, 2 + seed % 4), mesh(60, 100, seed), 4
+    check_night(network, random.Random(seed), broken_count=seed)
+
+
+def timed_run(*arguments):
+    start = time.monotonic()
+    return run(*arguments), time.monotonic() - start
+
+
+# A diagnosis takes no longer than planning, even if a long sheet has nothing but failures. It
+# usually takes a quarter as long.
+network = every_other_place(600, 1000), mesh(600, 1000), 6
+planned, planning_time = timed_run(*network, "--sheet")
+outage = [line | {"result": "failed"} for line in read_sheet(planned)]
+long_paths = [line_of(path, "failed") for path in possible_paths(*network)[-30_000:]]
+for sheet in outage, outage * 100, long_paths:
+    diagnosis, diagnosis_time = timed_run(*network, "--results", save(sheet))
+    assert diagnosis.startswith("up: 0 of 1000\n") and "\n\nprobe " in diagnosis
+    assert diagnosis_time <= planning_time, (len(sheet), diagnosis_time, planning_time)
