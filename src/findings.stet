@@ -68,11 +68,36 @@ pub fn crossed_by(entries: [Entry], outcome: Outcome, link_count: Size) -> List<
   crossed
 }
 
+// Each probe crosses links that exist, once each, and `is_up` marks those that are up.
+spec fn marks_up_links(is_up: [Bool], entries: [Entry]) -> Bool {
+  (every entry in entries { entry.probe.has_distinct_links(is_up.size) })
+    and every link in 0..is_up.size { is_up[link] == is_crossed(entries, :ok, link) }
+}
+
+fn only_open_link(probe: Probe, is_up: [Bool]) -> Size? {
+  proved require probe.has_distinct_links(is_up.size)
+  claim every link in 0..is_up.size {
+    (result == link)
+      == (probe.crosses(link) and every other in probe.links { is_up[other] == (other != link) })
+  }
+
+  first = try probe.links.find_where(link => not is_up[link])
+  if probe.links[first + 1..].all(link => is_up[link]) { probe.links[first] } else { none }
+}
+
 fn link_states(entries: [Entry], is_up: [Bool]) -> List<State> {
+  proved require marks_up_links(is_up, entries)
+  claim result.size == is_up.size
+  claim every link, state in result { state == state_of(entries, link) }
+
   var blames = List.filled(is_up.size, 0)
-  for entry in entries {
+  for at, entry in entries {
+    invariant every link in 0..is_up.size {
+      blames[link] == entries[..at].count(done => blames_only(done, link, entries))
+    }
+
     if entry.outcome != :failed { continue }
-    if entry.probe.links.filter(link => not is_up[link]) is [only] { blames[only] += 1 }
+    if only_open_link(entry.probe, is_up) is some(link) { blames[link] += 1 }
   }
 
   has_failed_probe = crossed_by(entries, :failed, is_up.size)
@@ -88,6 +113,9 @@ table state_from(is_up: Bool, has_failed_probe: Bool, blames: Int) -> State {
 }
 
 fn strays(entries: [Entry], is_up: [Bool]) -> List<Size> {
+  proved require marks_up_links(is_up, entries)
+  claim result == range_list(0, entries.size).filter(at => is_stray(entries[at], entries))
+
   positions: List<Size> = List.filled_by(entries.size, at => at)
   positions.filter(
     at => entries[at].outcome == :failed and entries[at].probe.links.all(link => is_up[link])
@@ -95,10 +123,32 @@ fn strays(entries: [Entry], is_up: [Bool]) -> List<Size> {
 }
 
 fn single_failures(entries: [Entry], is_up: [Bool]) -> List<Size> {
+  proved require marks_up_links(is_up, entries)
+  claim result == range_list(0, is_up.size + 1).filter(failure => explains(failure, entries))
+
   failed = entries.filter(entry => entry.outcome == :failed)
   failures: List<Size> = List.filled_by(is_up.size + 1, failure => failure)
-  failures.filter(
-    failure => (failure == is_up.size or not is_up[failure])
-      and failed.all(entry => entry.probe.links.has(failure))
+  prove failures == range_list(0, is_up.size + 1)
+  prove every failure in failures {
+    fits(failure, failed, is_up) == explains(failure, entries)
+  } by {
+    prove (is_up.get(failure) == true) == is_crossed(entries, :ok, failure)
+    prove (every entry in failed { entry.probe.crosses(failure) })
+      == (every entry in entries { entry.outcome != :failed or entry.probe.crosses(failure) })
+  }
+
+  proof filter_same(
+    failures,
+    failure => fits(failure, failed, is_up),
+    failure => explains(failure, entries),
   )
+  failures.filter(failure => fits(failure, failed, is_up))
+}
+
+// The failure is on every failed probe, and on no ok one.
+fn fits(failure: Size, failed: [Entry], is_up: [Bool]) -> Bool {
+  claim result
+    == (is_up.get(failure) != true and every entry in failed { entry.probe.crosses(failure) })
+
+  is_up.get(failure) != true and failed.all(entry => entry.probe.links.has(failure))
 }

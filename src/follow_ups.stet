@@ -50,6 +50,14 @@ fn choose(
   var spare = spare_allowances(entries.map(entry => entry.probe), allowances)
   var chosen = List<Probe>(), is_covered = List.filled(states.size, false)
   for suspect in suspects {
+    invariant keep_to_allowances(chosen, entries, allowances)
+    invariant every station, allowance in allowances {
+      spare[station]
+        == allowance
+          - entries.count(entry => entry.probe.sender == station)
+          - chosen.count(probe => probe.sender == station)
+    }
+
     if is_covered[suspect] { continue }
     affordable = candidates[suspect].filter(at => spare[paths[at].sender] > 0)
     best = affordable.min_by(at => (not_up_count(paths[at], states), paths[at].links.size, at))
