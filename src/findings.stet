@@ -1,4 +1,7 @@
 // What a night's results say about each link, however many links have failed.
+part proofs/findings
+
+import ./diagnosis { signature_of, suspect_table }
 import ./probes { Probe }
 import ./sheet { Entry, Outcome }
 
