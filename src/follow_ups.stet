@@ -23,7 +23,8 @@ pub fn propose(network: Network, entries: [Entry], states: [State]) -> List<Prob
   // Listing the paths takes most of the time, and on most nights they aren't needed.
   suspects = waiting_suspects(entries, states)
   if suspects.is_empty() { return [] }
-  choose(suspects, old_planner.list_paths(network), entries, states, network.allowances)
+  paths = old_planner.list_paths(network)
+  choose(suspects, paths, FailedProbes(entries, states), entries, states, network.allowances)
 }
 
 // Returns the suspects that no pending probe crosses.
@@ -36,20 +37,71 @@ fn waiting_suspects(entries: [Entry], states: [State]) -> List<Size> {
   links.filter(link => states[link] == :suspect and not has_pending_probe[link])
 }
 
+spec fn is_crossed_by_any(probes: [Probe], link: Int) -> Bool {
+  any probe in probes { probe.crosses(link) }
+}
+
+spec fn is_spent(
+  station: Int,
+  follow_ups: [Probe],
+  entries: [Entry],
+  allowances: [Allowance],
+) -> Bool {
+  allowances.get(station) is some(allowance)
+    and entries.count(entry => entry.probe.sender == station)
+        + follow_ups.count(probe => probe.sender == station)
+      >= allowance
+}
+
 fn choose(
   suspects: [Size],
   paths: [Probe],
+  failed: FailedProbes,
   entries: [Entry],
   states: [State],
   allowances: [Allowance],
 ) -> List<Probe> {
+  proved require every suspect in suspects { states.get(suspect) == :suspect }
+  proved require every path in paths { path.sender < allowances.size }
   claim keep_to_allowances(result, entries, allowances)
-  claim every probe in result { paths.has(probe) }
+  claim every probe in result { paths.has(probe) and not failed.rule_out(probe) }
 
-  candidates = candidates_by_link(paths, FailedProbes(entries, states), states)
+  // Each follow-up crosses a suspect that no earlier one does.
+  claim every at, probe in result {
+    any suspect in suspects {
+      probe.crosses(suspect) and not is_crossed_by_any(result[..at], suspect)
+    }
+  }
+
+  // A suspect goes without only if each path that crosses it is sure to fail, or can't be paid for.
+  claim every suspect in suspects {
+    is_crossed_by_any(result, suspect) or every path in paths {
+      if path.crosses(suspect) {
+        failed.rule_out(path) or is_spent(path.sender, result, entries, allowances)
+      }
+    }
+  }
+
+  candidates = candidates_by_link(paths, failed, states)
   var spare = spare_allowances(entries.map(entry => entry.probe), allowances)
-  var chosen = List<Probe>(), is_covered = List.filled(states.size, false)
-  for suspect in suspects {
+  var chosen = List<Probe>(), covered = Set<Size>()
+  for turn, suspect in suspects {
+    invariant every link in 0..states.size { covered.has(link) == is_crossed_by_any(chosen, link) }
+    invariant every probe in chosen { paths.has(probe) and not failed.rule_out(probe) }
+    invariant every at, probe in chosen {
+      any link in suspects {
+        probe.crosses(link) and not is_crossed_by_any(chosen[..at], link)
+      }
+    }
+
+    invariant every done in suspects[..turn] {
+      is_crossed_by_any(chosen, done) or every path in paths {
+        if path.crosses(done) {
+          failed.rule_out(path) or is_spent(path.sender, chosen, entries, allowances)
+        }
+      }
+    }
+
     invariant keep_to_allowances(chosen, entries, allowances)
     invariant every station, allowance in allowances {
       spare[station]
@@ -58,12 +110,12 @@ fn choose(
           - chosen.count(probe => probe.sender == station)
     }
 
-    if is_covered[suspect] { continue }
+    if covered.has(suspect) { continue }
     affordable = candidates[suspect].filter(at => spare[paths[at].sender] > 0)
     best = affordable.min_by(at => (not_up_count(paths[at], states), paths[at].links.size, at))
       else continue
     spare[paths[best].sender] -= 1
-    for link in paths[best].links { is_covered[link] = true }
+    covered.extend(paths[best].links)
     chosen.push(paths[best])
   }
 
@@ -72,6 +124,21 @@ fn choose(
 
 // Returns, for each suspect, the positions of the paths that cross it and aren't sure to fail.
 fn candidates_by_link(paths: [Probe], failed: FailedProbes, states: [State]) -> List<List<Size>> {
+  claim result.size == states.size
+  claim every link, positions in result {
+    every at in positions {
+      at < paths.size and paths[at].crosses(link) and not failed.rule_out(paths[at])
+    }
+  }
+
+  claim every link, positions in result {
+    every at, path in paths {
+      if states[link] == :suspect and path.crosses(link) and not failed.rule_out(path) {
+        positions.has(at)
+      }
+    }
+  }
+
   var candidates = List.filled(states.size, List<Size>())
   for at, path in paths {
     if failed.rule_out(path) { continue }

@@ -42,16 +42,45 @@ pub WrongLine is Shown {
   }
 }
 
+fn is_blank(line: [u8]) -> Bool { line.utf8() is some(text) and text.is_blank() }
+
+spec fn Entry.matches(self, line: Line, network: Network) -> Bool {
+  @outcome == line.outcome
+    and is_named(network.places, @probe.sender, line.sender)
+    and is_named(network.places, @probe.receiver, line.receiver)
+    and @probe.links.size == line.links.size
+    and every hop, name in line.links {
+      is_named(network.links.map(link => link.name), @probe.links[hop], name)
+    }
+}
+
 pub fn parse(source: [u8], network: Network) -> List<Entry> {
   claim if succeeds {
     every entry in result { entry.probe.is_possible_in(network) }
   }
 
+  // Each line that isn't blank gives one entry, with that line's probe and result.
+  claim if succeeds {
+    filled = source.parts('\n').filter(line => not is_blank(line))
+    result.size == filled.size
+      and every at, entry in result { entry.matches(json.decode_strict<Line>(filled[at]), network) }
+  }
+
   places = NameIndex(network.places)
   links = NameIndex(network.links.map(link => link.name))
   var entries = List<Entry>()
-  for at, line in source.split('\n').list() {
-    if line.utf8() is some(text) and text.is_blank() { continue }
+  lines = source.split('\n').list()
+  for at, line in lines {
+    invariant entries.size == lines[..at].count(done => not is_blank(done))
+    invariant every index, entry in entries {
+      entry.probe.is_possible_in(network)
+        and entry.matches(
+          json.decode_strict<Line>(lines[..at].filter(done => not is_blank(done))[index]),
+          network,
+        )
+    }
+
+    if is_blank(line) { continue }
     entry = parse_line(line, network, places, links) catch fault {
       fail WrongLine { number: at + 1, fault }
     }
@@ -63,6 +92,13 @@ pub fn parse(source: [u8], network: Network) -> List<Entry> {
 }
 
 fn parse_line(source: [u8], network: Network, places: NameIndex, links: NameIndex) -> Entry {
+  proved require places.names == network.places
+  proved require links.names == network.links.map(link => link.name)
+  claim if succeeds {
+    result.probe.is_possible_in(network)
+      and result.matches(json.decode_strict<Line>(source), network)
+  }
+
   line = json.decode_strict<Line>(source) catch e { fail Fault.malformed(e) }
   probe = Probe {
     sender: places.find(line.sender) else fail Fault.unknown_place(line.sender),
