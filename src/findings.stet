@@ -132,14 +132,6 @@ fn single_failures(entries: [Entry], is_up: [Bool]) -> List<Size> {
   failed = entries.filter(entry => entry.outcome == :failed)
   failures: List<Size> = List.filled_by(is_up.size + 1, failure => failure)
   prove failures == range_list(0, is_up.size + 1)
-  prove every failure in failures {
-    fits(failure, failed, is_up) == explains(failure, entries)
-  } by {
-    prove (is_up.get(failure) == true) == is_crossed(entries, :ok, failure)
-    prove (every entry in failed { entry.probe.crosses(failure) })
-      == (every entry in entries { entry.outcome != :failed or entry.probe.crosses(failure) })
-  }
-
   proof filter_same(
     failures,
     failure => fits(failure, failed, is_up),

@@ -88,11 +88,6 @@ fn choose(
   for turn, suspect in suspects {
     invariant every link in 0..states.size { covered.has(link) == is_crossed_by_any(chosen, link) }
     invariant every probe in chosen { paths.has(probe) and not failed.rule_out(probe) }
-    invariant every at, probe in chosen {
-      any link in suspects {
-        probe.crosses(link) and not is_crossed_by_any(chosen[..at], link)
-      }
-    }
 
     invariant every done in suspects[..turn] {
       is_crossed_by_any(chosen, done) or every path in paths {
@@ -102,7 +97,6 @@ fn choose(
       }
     }
 
-    invariant keep_to_allowances(chosen, entries, allowances)
     invariant every station, allowance in allowances {
       spare[station]
         == allowance

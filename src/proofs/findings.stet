@@ -28,6 +28,7 @@ pub proof fn no_link_is_misjudged(
   }
 
   if not broken.has(link) {
+    // A probe that really met a break has that break among its open links.
     prove every at, entry in entries {
       if blames_only(entry, link, entries) { at == lost }
     }
