@@ -1,7 +1,11 @@
 # Notes
 
 ## Open questions
-None.
+- What should `--excuse` do when a receiver has no allowance for the probes that it would take over?
+  The ticket doesn't say, and turning them anyway would break rule 3, so the request is refused.
+  That's common where allowances are tight. On 12 meshes of 100 links and 30 stations, 66% of the
+  senders couldn't be excused with allowances of 2, 6% with 3, and none with 5. Turning other
+  stations' probes too could make room for some, but would change work that the ticket leaves alone.
 
 ## Rules that must always hold
 1. Any two links that the old selection could tell apart can still be told apart.
@@ -24,6 +28,8 @@ None.
     down really is down. A failed link is never counted as up.
 11. No follow-up takes its sender beyond its allowance, counting every probe on the sheet.
 12. On the plan's own sheet, fully answered, `table:` agrees with the report's table.
+13. An excused station sends no probe and no follow-up.
+14. With a station excused, the report's table and both costs are exactly as they are without.
 
 ## Other rules
 - The old module stays as it is, since it's what the lab compares against. That includes walking
@@ -48,7 +54,7 @@ None.
   and then the one with fewer hops. Probes are turned round only in the winner, and only if that
   adds rows, so turning never costs a table a row.
 - The same file always gives the same report. Probes are numbered by sender and then by receiver, in
-  the order of the file's stations.
+  the order of the file's stations, before an excused station's are turned round.
 - A name with a comma, a colon, a double quote or any kind of space, such as a no-break one, is
   printed in quotes, as in JSON.
 - A sheet's line has exactly its four fields, in any order. Its names keep the rules for names in
@@ -59,3 +65,9 @@ None.
 - A diagnosis asks the old module for its paths only if a suspect is waiting for a follow-up. If the
   module then fails, the command exits with 4 and prints nothing.
 - A diagnosis should take no longer than planning that network.
+- The name after `--excuse` is checked after the network, and before the sheet is read or the old
+  module is asked. Only rule 9 applies to it, so it may have a control character that rule 9 drops.
+- If several receivers can't afford an excused station's probes, the refusal names the first in the
+  file. A diagnosis makes no plan, so it's never refused for that.
+- An excused station's pending probe on a sheet still holds back a follow-up for the links that it
+  crosses.
