@@ -14,17 +14,18 @@ spec fn keep_to_allowances(follow_ups: [Probe], entries: [Entry], allowances: [A
   }
 }
 
-pub fn propose(network: Network, entries: [Entry], states: [State]) -> List<Probe> {
+pub fn propose(network: Network, entries: [Entry], states: [State], excused: Size?) -> List<Probe> {
   claim if succeeds { keep_to_allowances(result, entries, network.allowances) }
   claim if succeeds {
-    every probe in result { probe.is_possible_in(network) }
+    every probe in result { probe.is_possible_in(network) and probe.sender != excused }
   }
 
   // Listing the paths takes most of the time, and on most nights they aren't needed.
   suspects = waiting_suspects(entries, states)
   if suspects.is_empty() { return [] }
   paths = old_planner.list_paths(network)
-  choose(suspects, paths, FailedProbes(entries, states), entries, states, network.allowances)
+  failed = FailedProbes(entries, states)
+  choose(suspects, paths, failed, entries, states, network.allowances, excused)
 }
 
 // Returns the suspects that no pending probe crosses.
@@ -60,11 +61,13 @@ fn choose(
   entries: [Entry],
   states: [State],
   allowances: [Allowance],
+  excused: Size?,
 ) -> List<Probe> {
   proved require every suspect in suspects { states.get(suspect) == :suspect }
   proved require every path in paths { path.sender < allowances.size }
   claim keep_to_allowances(result, entries, allowances)
   claim every probe in result { paths.has(probe) and not failed.rule_out(probe) }
+  claim every probe in result { probe.sender != excused }
 
   // Each follow-up crosses a suspect that no earlier one does.
   claim every at, probe in result {
@@ -73,10 +76,11 @@ fn choose(
     }
   }
 
-  // A suspect goes without only if each path that crosses it is sure to fail, or can't be paid for.
+  // A suspect goes without only if each path that crosses it is sure to fail, can't be paid for, or
+  // is the excused station's.
   claim every suspect in suspects {
     is_crossed_by_any(result, suspect) or every path in paths {
-      if path.crosses(suspect) {
+      if path.crosses(suspect) and path.sender != excused {
         failed.rule_out(path) or is_spent(path.sender, result, entries, allowances)
       }
     }
@@ -91,7 +95,7 @@ fn choose(
 
     invariant every done in suspects[..turn] {
       is_crossed_by_any(chosen, done) or every path in paths {
-        if path.crosses(done) {
+        if path.crosses(done) and path.sender != excused {
           failed.rule_out(path) or is_spent(path.sender, chosen, entries, allowances)
         }
       }
@@ -105,8 +109,9 @@ fn choose(
     }
 
     if covered.has(suspect) { continue }
-    affordable = candidates[suspect].filter(at => spare[paths[at].sender] > 0)
-    best = affordable.min_by(at => (not_up_count(paths[at], states), paths[at].links.size, at))
+    sendable =
+      candidates[suspect].filter(at => paths[at].sender != excused and spare[paths[at].sender] > 0)
+    best = sendable.min_by(at => (not_up_count(paths[at], states), paths[at].links.size, at))
       else continue
     spare[paths[best].sender] -= 1
     covered.extend(paths[best].links)

@@ -118,14 +118,14 @@ fn plan_for(network: Network, as_sheet: Bool) -> Text {
 
 fn diagnosis_for(network: Network, sheet_source: [u8], as_sheet: Bool) -> Text {
   // The findings and the follow-ups are those of this sheet, on this network.
-  claim before follow_ups.propose(asked, entries, states) {
+  claim before follow_ups.propose(asked, entries, states, _) {
     asked == network
       and entries == sheet.parse(sheet_source, network)
       and states == Findings(entries, network.links.size).states
   }
 
   claim if succeeds {
-    last follow_ups.propose(_, entries, _) returned proposed
+    last follow_ups.propose(_, entries, _, _) returned proposed
       and result
         == if as_sheet {
           sheet.write(network, proposed)
@@ -137,7 +137,7 @@ fn diagnosis_for(network: Network, sheet_source: [u8], as_sheet: Bool) -> Text {
 
   entries = sheet.parse(sheet_source, network)
   findings = Findings(entries, network.links.size)
-  proposed = follow_ups.propose(network, entries, findings.states)
+  proposed = follow_ups.propose(network, entries, findings.states, none)
   if as_sheet { return sheet.write(network, proposed) }
   report.write_diagnosis(network, findings)
     + report.write_follow_ups(network, proposed, entries.size)
