@@ -1,16 +1,31 @@
 // Excuses a station from sending for a night, by having its probes' receivers send them instead.
-import ./network { Network }
+import system
+import ./network { NameIndex, Network }
 import ./probes { Probe, spare_allowances }
 
-pub type Refusal = over_allowance(station: Text, receiver: Text)
+pub type Refusal = unknown_station(Text) | over_allowance(station: Text, receiver: Text)
 
 pub Refusal is Shown {
   fn text(self) -> LogLine {
     match self {
+      :unknown_station(name) => "can't excuse {name}: no station has that name"
       :over_allowance(station, receiver) =>
         "can't excuse {station}: {receiver} would have to send more probes than its allowance"
     }
   }
+}
+
+// Returns the station that the command line names, if it has a name at all.
+pub fn find_station(argument: Text?, network: Network) -> Size? {
+  typed = try argument
+
+  // Some private-use characters arrive escaped, and a name may have them.
+  name = system.raw_name_bytes(typed).into_text() else fail Refusal.unknown_station(typed)
+  if NameIndex(network.places).find(name) is some(place) and place < network.allowances.size {
+    return place
+  }
+
+  fail Refusal.unknown_station(name)
 }
 
 // Turns the excused station's probes round, and leaves every probe in its place.

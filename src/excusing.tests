@@ -23,3 +23,20 @@ test "the refusal names the first receiver in the file that can't afford it" {
   expect hand_over(probes, 0, star([2, 0, 0])) fails :over_allowance("place0", "place1")
   expect hand_over(probes, 0, star([2, 1, 0])) fails :over_allowance("place0", "place2")
 }
+
+test "a station is found under any spelling of its name, and under no other name" {
+  var network = star([1, 1, 1])
+  network.places[1] = "\u{d1}uble"
+  expect find_station(none, network) is none
+  expect find_station(each("\u{d1}uble", "N\u{303}uble", "\u{d1}u\u{202e}ble"), network) == 1
+
+  name = each("\u{f1}uble", "Nuble", "\u{d1}uble ", "", "place3", "link0")
+  expect find_station(name, network) fails Refusal.unknown_station(name)
+}
+
+test "a private-use character isn't confused with a byte that isn't UTF-8" {
+  var network = star([1, 1, 1])
+  network.places[2] = "\u{10fe80}"
+  expect find_station(system.decode_file_name("\u{10fe80}"), network) == 2
+  expect find_station(system.decode_file_name([0x80]), network) fails :unknown_station(_)
+}

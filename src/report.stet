@@ -5,20 +5,23 @@ import ./diagnosis { Signature, outcome_count, signature_of, suspect_table, tell
 import ./findings { Findings, State }
 import ./network { Network }
 import ./probes { Probe, has_no_repeats, hop_count }
+import ./turning { is_turning_of }
 
-pub fn write(network: Network, old_selection: [Probe], selection: [Probe]) -> Text {
+// `sent` has the selection's probes as they're to be sent. Only the probe list is made from it, so
+// turning one round can't change the table or the costs.
+pub fn write(network: Network, old_selection: [Probe], selection: [Probe], sent: [Probe]) -> Text {
   // The table refers to probes by their numbers, so both have to use this one order.
+  proved require is_turning_of(sent, in_listed_order(selection))
   claim result
-    == probe_list(network, in_listed_order(selection), 0)
+    == probe_list(network, sent, 0)
       + "\n"
       + suspects(network, in_listed_order(selection))
       + "\n"
       + costs(network, old_selection, selection)
 
-  listed = in_listed_order(selection)
   sections = [
-    probe_list(network, listed, 0),
-    suspects(network, listed),
+    probe_list(network, sent, 0),
+    suspects(network, in_listed_order(selection)),
     costs(network, old_selection, selection),
   ]
 

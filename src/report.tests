@@ -3,7 +3,7 @@ import ./samples { network_of, probe, star }
 test "probes are listed by sender, and the table uses the same numbers" {
   old_selection = [probe(0, 1, [0, 1])]
   selection = [probe(2, 0, [2, 0]), probe(0, 1, [0, 1])]
-  expect write(star([1, 1, 1]), old_selection, selection) == """
+  expect write(star([1, 1, 1]), old_selection, selection, in_listed_order(selection)) == """
     probe  sender  receiver  links
     1      place0  place1    link0, link1
     2      place2  place0    link2, link0
