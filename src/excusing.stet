@@ -1,16 +1,16 @@
 // Excuses a station from sending for a night, by having its probes' receivers send them instead.
-import system
+import system { unquoted_line }
 import ./network { NameIndex, Network }
 import ./probes { Probe, spare_allowances }
 
 pub type Refusal = unknown_station(Text) | over_allowance(station: Text, receiver: Text)
 
+// Quoting would cut a long name short, and respell a backslash or a double quote.
 pub Refusal is Shown {
   fn text(self) -> LogLine {
     match self {
-      :unknown_station(name) => "can't excuse {name}: no station has that name"
-      :over_allowance(station, receiver) =>
-        "can't excuse {station}: {receiver} would have to send more probes than its allowance"
+      :unknown_station(name) => "can't excuse {unquoted_line(name)}: no station has that name"
+      :over_allowance(station, receiver) => "can't excuse {unquoted_line(station)}: {unquoted_line(receiver)} would go over its allowance"
     }
   }
 }

@@ -40,3 +40,9 @@ test "a private-use character isn't confused with a byte that isn't UTF-8" {
   expect find_station(system.decode_file_name("\u{10fe80}"), network) == 2
   expect find_station(system.decode_file_name([0x80]), network) fails :unknown_station(_)
 }
+
+test "a refusal has the whole name, as it's spelled" {
+  name = each("a \\", "\"a\"", "no\u{a0}failure", "\u{d1}u\u{200b}ble", "x".repeat(5000))
+  expect "{Refusal.unknown_station(name)}".contains(name)
+  expect "{Refusal.over_allowance(name, "Talca")}".contains(name)
+}

@@ -575,7 +575,7 @@ test "excusing a router exits with 1, before any sheet is read" with scenarios {
     expect run_command("{each("", "--sheet", "--results x")} --excuse 'La Serena' -", input: chile)
       == CommandResult {
         exit_code: 1,
-        stderr: "probes: can't excuse \"La Serena\": no station has that name\n",
+        stderr: "probes: can't excuse La Serena: no station has that name\n",
       }
   })
 }
@@ -592,7 +592,7 @@ test "a plan is refused if a receiver can't afford its turned probe, but a diagn
     expect run_command("{each("", "--sheet")} --excuse Tal\u{200b}ca -", input: network)
       == CommandResult {
         exit_code: 1,
-        stderr: "probes: can't excuse Talca: Linares would have to send more probes than its allowance\n",
+        stderr: "probes: can't excuse Talca: Linares would go over its allowance\n",
       }
 
     write_file("night.jsonl", line("Talca", "Linares", "sur", "failed"))

@@ -4,6 +4,7 @@
 import random
 import time
 
+from excuses import check_excuses
 from nights import check_night, line_of, possible_paths, read_sheet, save
 from read_back import check, run
 
@@ -45,6 +46,14 @@ assert check({"place0": 0, "place1": 2**63 - 1}, parallel, max_hops=1) == (200, 
 for seed in range(12):
     network = every_other_place(60, 2 + seed % 4), mesh(60, 100, seed), 4
     check_night(network, random.Random(seed), broken_count=seed)
+
+network = every_other_place(60, 2), mesh(60, 100), 4
+assert check_excuses(network, network[0]) >= {"turned", "refused"}
+
+# All 200 probes move to the other station, if it can afford the last one too.
+for allowance, outcome in (200, "turned"), (199, "refused"):
+    network = {"place0": 2**63 - 1, "place1": allowance}, parallel, 1
+    assert check_excuses(network, ["place0"]) == {outcome}
 
 
 def timed_run(*arguments):

@@ -37,7 +37,7 @@ def label(name):
     return json.dumps(name, ensure_ascii=False) if re.search(r'[\s,:"]', name) else name
 
 
-def model(network, sheet):
+def model(network, sheet, excused):
     """Returns the diagnosis's lines, the links that are up and down, and the follow-ups."""
     allowances, links, _ = network
 
@@ -74,6 +74,7 @@ def model(network, sheet):
             path
             for path in paths
             if suspect in path.links
+            and path.sender != excused
             and sent[path.sender] < allowances[path.sender]
             and sum(bool(held) and held <= set(path.links) for held in open_links.values()) < 2
         ]
@@ -82,22 +83,26 @@ def model(network, sheet):
     return lines, up, set(down), follow_ups
 
 
-def check_diagnosis(network, sheet):
+def check_diagnosis(network, sheet, excused=None):
     """Returns the diagnosis's lines, the links that are up and down, and the follow-ups."""
-    lines, up, down, follow_ups = model(network, sheet)
-    diagnosis, *probe_list = run(*network, "--results", save(sheet)).split("\n\n")
+    lines, up, down, follow_ups = model(network, sheet, excused)
+    options = ["--results", save(sheet)] + ([] if excused is None else [f"--excuse={excused}"])
+    diagnosis, *probe_list = run(*network, *options).split("\n\n")
     assert diagnosis.splitlines() == lines, (sheet, diagnosis, lines)
     assert len(probe_list) == bool(follow_ups), (sheet, probe_list)
     if follow_ups:
         listed = read_probes(probe_list[0].splitlines()[1:], first_number=len(sheet) + 1)
         assert listed == follow_ups, (sheet, listed, follow_ups)
 
-    pending = read_sheet(run(*network, "--sheet", "--results", save(sheet)))
+    pending = read_sheet(run(*network, "--sheet", *options))
     assert pending == [line_of(path, "pending") for path in follow_ups], (sheet, pending)
 
     # Rule 11.
     sent = Counter(line["sender"] for line in sheet + pending)
     assert all(sent[line["sender"]] <= network[0][line["sender"]] for line in pending)
+
+    # Rule 13.
+    assert all(line["sender"] != excused for line in pending)
     return lines, up, down, follow_ups
 
 
@@ -129,8 +134,14 @@ def check_night(network, rng, broken_count):
 
 
 def check_any_sheet(network, rng):
-    """Draws probes and results freely, with repeats and no regard for the allowances."""
+    """Draws probes and results freely, with repeats and no regard for the allowances.
+
+    If there's a follow-up, the sheet is diagnosed again with one of their senders excused.
+    """
     paths = possible_paths(*network)
     probes = rng.choices(paths, k=rng.randrange(9)) if paths else []
     results = ["ok", "pending", "failed", "failed", "failed"]
-    check_diagnosis(network, [line_of(probe, rng.choice(results)) for probe in probes])
+    sheet = [line_of(probe, rng.choice(results)) for probe in probes]
+    *_, follow_ups = check_diagnosis(network, sheet)
+    if follow_ups:
+        check_diagnosis(network, sheet, excused=rng.choice(follow_ups).sender)

@@ -21,15 +21,16 @@ PROBE_LINE = rf"(\d+)  +({NAME})  +({NAME})  +({NAME}(?:, {NAME})*)"
 TABLE_LINE = rf"(none|\d+(?:, \d+)*) -> (ambiguous: )?({SUSPECT}(?:, {SUSPECT})*)"
 
 
-def run(allowances, links, max_hops, *options):
+def run(allowances, links, max_hops, *options, stderr=None):
     network = {
         "max_hops": max_hops,
         "stations": [{"name": name, "allowance": count} for name, count in allowances.items()],
         "routers": sorted({end for ends in links.values() for end in ends} - set(allowances)),
         "links": [{"name": name, "from": a, "to": b} for name, (a, b) in links.items()],
     }
+    command = [os.environ["PROGRAM"], *options, "-"]
     return subprocess.check_output(
-        [os.environ["PROGRAM"], *options, "-"], input=json.dumps(network), encoding="utf-8"
+        command, input=json.dumps(network), stderr=stderr, encoding="utf-8"
     )
 
 

@@ -3,6 +3,7 @@
 
 import random
 
+from excuses import check_excuses
 from nights import check_any_sheet, check_night
 from read_back import check, run
 
@@ -18,6 +19,7 @@ NAMES = [
 # These are all one name, so each network has just one of them.
 SPELLINGS = ["Ñuble", "N\u0303uble", "Ñu\u200bble"]
 
+outcomes = set()
 for seed in range(150):
     rng = random.Random(seed)
     names = [*NAMES, rng.choice(SPELLINGS)]
@@ -33,6 +35,10 @@ for seed in range(150):
             check_night(network, rng, broken_count=rng.randrange(4))
         ample = {name: 3 * allowance for name, allowance in allowances.items()}
         check_any_sheet((ample, *network[1:]), rng)
+        if seed % 3 == 1:
+            outcomes |= check_excuses(network, rng.sample(list(allowances), len(allowances) // 2))
     except Exception as error:
         error.add_note(f"The network was {network}")
         raise
+
+assert outcomes == {"unchanged", "turned", "refused"}, outcomes
