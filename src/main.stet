@@ -13,6 +13,7 @@ import ./follow_ups
 import ./network { Mistake, Network }
 import ./old_planner { WrongAnswer }
 import ./plan { Plan }
+import ./probes { within_allowances }
 import ./report
 import ./sheet { WrongLine }
 
@@ -143,6 +144,13 @@ fn plan_for(network: Network, excused: Size?, as_sheet: Bool) -> Text {
         } else {
           report.write(network, plan.old_selection, plan.selection, sent)
         }
+  }
+
+  // What's printed asks nothing of the excused station, and too much of no other.
+  claim if succeeds {
+    last excusing.hand_over returned sent
+      and within_allowances(sent, network.allowances)
+      and every probe in sent { probe.sender != excused and probe.is_possible_in(network) }
   }
 
   plan = Plan(network)

@@ -5,7 +5,7 @@ import ./diagnosis { Signature, outcome_count, signature_of, suspect_table, tell
 import ./findings { Findings, State }
 import ./network { Network }
 import ./probes { Probe, has_no_repeats, hop_count }
-import ./turning { is_turning_of }
+import ./turning { is_turning_of, turning_crosses_the_same_links }
 
 // `sent` has the selection's probes as they're to be sent. Only the probe list is made from it, so
 // turning one round can't change the table or the costs.
@@ -107,6 +107,16 @@ fn numbered_rows(probes: [Probe], link_count: Size) -> List<Row> {
   }
 
   entries.map(entry => Row { failed: entry.key.map(at => at + 1), failures: entry.value })
+}
+
+// The table that `write` prints is just as right for the probes that it lists.
+pub proof fn the_table_fits_turned_probes(sent: [Probe], listed: [Probe], link_count: Size) {
+  require is_turning_of(sent, listed)
+  claim every row in numbered_rows(listed, link_count) {
+    every failure in row.failures { are_failed_by(row.failed, sent, failure) }
+  }
+
+  turning_crosses_the_same_links(sent, listed)
 }
 
 const table_header = "failed probes -> suspect links\n"

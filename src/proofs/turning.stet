@@ -8,6 +8,13 @@ pub proof fn turning_tells_the_same_apart(turned: [Probe], probes: [Probe]) {
   }
 }
 
+pub proof fn turning_crosses_the_same_links(turned: [Probe], probes: [Probe]) {
+  require is_turning_of(turned, probes)
+  claim every at, probe in probes {
+    every link: Int { turned[at].crosses(link) == probe.crosses(link) }
+  }
+}
+
 pub proof fn turning_keeps_the_routes(turned: [Probe], probes: [Probe], network: Network) {
   require is_turning_of(turned, probes), every probe in probes { probe.is_possible_in(network) }
   claim every probe in turned { probe.is_possible_in(network) }
