@@ -11,7 +11,10 @@ pub Refusal is Shown {
   fn text(self) -> LogLine {
     match self {
       :unknown_station(name) => "can't excuse {unquoted_line(name)}: no station has that name"
-      :over_allowance(station, receiver) => "can't excuse {unquoted_line(station)}: {unquoted_line(receiver)} would go over its allowance"
+      :over_allowance(station, receiver) => {
+        reason: LogLine = "{unquoted_line(receiver)} would go over its allowance"
+        "can't excuse {unquoted_line(station)}: {reason}"
+      }
     }
   }
 }
@@ -20,7 +23,7 @@ spec fn names(argument: Text, place: Int, network: Network) -> Bool {
   system.raw_name_bytes(argument).utf8() is some(name) and is_named(network.places, place, name)
 }
 
-// Returns the station that the command line names, if it has a name at all.
+// Returns the station that --excuse names, or none if the option wasn't given.
 pub fn find_station(argument: Text?, network: Network) -> Size? {
   claim if argument is none { succeeds and result is none }
 
