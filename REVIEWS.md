@@ -70,3 +70,40 @@ These break no rule, and most are documented, but each could hurt. I saw them al
   them and a `max_hops` of 20, took 116 s to plan. With 10 routers, it's 5 s.
 - **A name can be invisible, or look like another.** A link named just U+00AD, U+2800 or U+3164 isn't
   refused as blank, and its row reads `1 -> `. A Latin and a Cyrillic `a` get rows that look alike.
+
+## 2027-01-07, a second review, at 82e1c43
+I found no new bug. The code hasn't changed since the review above, so its two bugs are still open.
+
+**What I tried,** where that review didn't look:
+- Every Unicode character in a name, through the report, `--sheet`, `--results` and `--excuse`, and
+  33,000 names respelled at random. Repeated JSON keys, other encodings, odd numbers, and networks
+  with no stations or no links.
+- Ctrl-C, kills, a 15 s suspension, `nohup`, 40 runs at once, slow and non-blocking pipes, an empty
+  or misleading environment, stray Python files in the working folder, and a moved program.
+- Up to ten million paths, and the time of a diagnosis against its plan's on 12 networks, with hubs,
+  parallel links and two tiers of switches. On the plan's own sheet, the diagnosis was always quicker.
+- Raising `max_hops` or an allowance on 2,000 small networks, and `max_hops` on 120 meshes. On
+  650,000 small networks, a model of the search never gave up a pinpointed link to save a probe.
+
+### For the owner to decide
+None of these breaks a rule, but each could hurt. I saw them all.
+
+- **With tight allowances, the plan can leave most links unwatched for no need.** Take the mesh
+  `every_other_place(60, 1), mesh(60, 100)` from test/large.py, with a `max_hops` of 5. The plan is
+  no better than the old selection: 30 probes pinpoint 27 links and leave 65 unwatched. A short
+  script found 30 probes that pinpoint 63 and leave 2 unwatched, within the allowances, and keeping
+  apart every pair that the old selection does. Seeds 1 to 20 were all alike, with 59 to 67 links
+  unwatched where 2 to 9 would do. README.md admits the gap, but its example loses just one link.
+- **A link that breaks during the night can get a healthy one called down.** Stations a, b and c
+  have allowances of 1, 2 and 1, and links la, lb and lc to one router, with a `max_hops` of 2.
+  Probe 1, over la and lc, is ok, and then la breaks. Probe 2, over lb and la, fails, and so does
+  the follow-up that the program proposes. It prints `up: 2 of 3`, `down: lb` and `table: lb`, with
+  no stray to warn anyone. README.md assumes that no link changes between probes, but rule 10 in
+  NOTES.md doesn't say so, and follow-ups are always sent later than the plan's probes.
+- **Raising `max_hops` can make the plan worse,** though rarely (4 of the 2,000 networks). Stations
+  a, b, c and d have allowances of 1, 2, 1 and 0, e and f are routers, and the links are b–a, c–b,
+  d–c, e–a, f–e, f–a, e–f, c–a and c–f. With 3 hops, 6 links are pinpointed and 1 is unwatched. With
+  4 hops, 4 are pinpointed and 5 unwatched.
+- **Planning can take minutes where the old module takes seconds,** with no dead ends. A ring of 500
+  stations with a `max_hops` of 500 took 254 s, against 18 s for the old module alone. 2,000 stations
+  round one router took 194 s against 41 s, with a `max_hops` of just 2. All had allowances of 2.
