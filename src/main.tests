@@ -616,3 +616,27 @@ test "another option may be repeated, and a file may be named like --excuse" wit
       == CommandResult { stdout: chile_sheet("pending", "pending", "pending", "pending") }
   })
 }
+
+// A line for the one link of `pair`.
+fn pair_sheet(outcome: Str) -> Text { line("a", "b", "x", outcome) }
+
+const pair = """
+  \{"max_hops": 1,
+   "stations": [\{"name": "a", "allowance": 2}, \{"name": "b", "allowance": 2}],
+   "links": [\{"name": "x", "from": "a", "to": "b"}]}
+  """
+
+test "giving --results twice exits with 2, even for the same sheet" with scenarios {
+  with_tool(() => {
+    write_file("net.json", pair)
+    write_file("night.jsonl", pair_sheet("failed"))
+    write_file("more.jsonl", pair_sheet("ok"))
+    command = each(
+      "--results night.jsonl --results more.jsonl net.json",
+      "--sheet --results=night.jsonl - --results night.jsonl",
+    )
+
+    expect run_command(command, input: pair)
+      == CommandResult { exit_code: 2, stderr: "probes: --results was given twice (see --help)\n" }
+  })
+}
