@@ -640,3 +640,47 @@ test "giving --results twice exits with 2, even for the same sheet" with scenari
       == CommandResult { exit_code: 2, stderr: "probes: --results was given twice (see --help)\n" }
   })
 }
+
+type SheetName = first | second | standard_input
+type Naming = separate | joined | bare
+type NamedSheets = List<(SheetName, Naming)> where 1 <= it.size <= 3
+
+table argument_for(sheet: SheetName) -> Str {
+  :first          => "first.jsonl"
+  :second         => "second.jsonl"
+  :standard_input => "-"
+}
+
+// Each sheet has the only failure of one link, so the output shows which sheets were read.
+table link_failed_in(sheet: SheetName) -> Str {
+  :first          => "maule"
+  :second         => "ruta-68"
+  :standard_input => "submarino"
+}
+
+test "every sheet that's named is read, or else the command line is refused" (
+  named: NamedSheets,
+  network_position: u8,
+) with scenarios {
+  var words = named.map(((sheet, naming)) => match naming {
+    :separate => "--results {argument_for(sheet)}"
+    :joined => "--results={argument_for(sheet)}"
+    :bare => "{argument_for(sheet)}"
+  })
+
+  words.insert(Int(network_position) % (words.size + 1), "chile.json")
+
+  with_tool(() => {
+    write_file("first.jsonl", line("Concepción", "Santiago", "maule", "failed"))
+    write_file("second.jsonl", line("Santiago", "Valparaíso", "ruta-68", "failed"))
+    piped = line("Valparaíso", "Concepción", "submarino", "failed")
+    ran = run_command(words.join(" "), input: piped)
+    if ran.exit_code == 0 {
+      suspects = ran.stdout.lines().first_where(text => text.starts_with("suspect:")) else ""
+      for (sheet, _) in named { expect suspects.contains(link_failed_in(sheet)) }
+    } else {
+      expect ran.exit_code == 2 and ran.stdout == ""
+      expect named is not [(_, :separate | :joined)]
+    }
+  })
+}
