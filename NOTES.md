@@ -30,6 +30,7 @@
 12. On the plan's own sheet, fully answered, `table:` agrees with the report's table.
 13. An excused station sends no probe and no follow-up.
 14. With a station excused, the report's table and both costs are exactly as they are without.
+15. No sheet that the command line names is silently ignored.
 
 ## Other rules
 - The old module stays as it is, since it's what the lab compares against. That includes walking

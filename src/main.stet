@@ -24,8 +24,6 @@ data Options {
   excuse: Text?,             // have this station send nothing tonight
   network: cli.FileOrDash,   // the network's JSON file, or - for standard input
 }
-  where not (results is some(file) and file.path() is none and network.path() is none),
-    "SHEET and NETWORK can't both be standard input"
 
 Options is cli.Cli {
   results as "--results SHEET", excuse as "--excuse STATION", network as "NETWORK"
@@ -117,14 +115,23 @@ fn main() -> u8 {
   0
 }
 
-// cli's `reject_repeats` would refuse the other options twice as well, and with a List, the help
-// would say that --excuse can be repeated. So its uses are counted here.
+// cli keeps only an option's last value. Its `reject_repeats` would refuse --sheet twice as well,
+// and with a List, the help would say that an option can be repeated. So uses are counted here.
 fn read_options() -> Options {
   options = cli.read<Options>("probes")
   arguments = Env.args()
   end = arguments.find_where(argument => argument == "--") else arguments.size
-  if arguments[..end].count(argument => argument.cut('=').0 == "--excuse") > 1 {
+  names = arguments[..end].map(argument => argument.cut('=').0)
+  if names.count(name => name == "--results") > 1 {
+    fail cli.invalid("probes", "--results was given twice")
+  }
+
+  if names.count(name => name == "--excuse") > 1 {
     fail cli.invalid("probes", "--excuse was given twice")
+  }
+
+  if options.results is some(file) and file.path() is none and options.network.path() is none {
+    fail cli.invalid("probes", "SHEET and NETWORK can't both be standard input")
   }
 
   options

@@ -609,7 +609,7 @@ test "giving --excuse twice exits with 2" with scenarios {
   })
 }
 
-test "another option may be repeated, and a file may be named like --excuse" with scenarios {
+test "--sheet may be repeated, and a file may be named like --excuse" with scenarios {
   with_tool(() => {
     write_file("--excuse", chile)
     expect run_command("--sheet --sheet --excuse=Valparaíso -- --excuse")
@@ -634,6 +634,7 @@ test "giving --results twice exits with 2, even for the same sheet" with scenari
     command = each(
       "--results night.jsonl --results more.jsonl net.json",
       "--sheet --results=night.jsonl - --results night.jsonl",
+      "--results night.jsonl --results - -",
     )
 
     expect run_command(command, input: pair)
