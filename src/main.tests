@@ -685,3 +685,17 @@ test "every sheet that's named is read, or else the command line is refused" (
     }
   })
 }
+
+test "a misspelled or extra field is blamed on its own line alone" with scenarios {
+  (wrong, reason) = each(
+    (`"reslt"`, "reslt isn't allowed here. Did you mean result?"),
+    (`"note":"late","result"`, "the name at column 44 isn't allowed here"),
+  )
+
+  with_tool(() => {
+    right = pair_sheet("ok")
+    write_file("night.jsonl", right + "\n" + right.replace(`"result"`, wrong))
+    expect run_command("--results night.jsonl -", input: pair)
+      == CommandResult { exit_code: 1, stderr: "probes: invalid sheet: line 3: {reason}\n" }
+  })
+}
