@@ -102,3 +102,52 @@ test "a damaged sheet is refused, or has only possible probes" (at: u16, byte: u
   entries = parse_star(source) catch _ { return }
   expect entries.all(entry => entry.probe.is_route_in(star([1, 0, 0])))
 }
+
+type Damage =
+  | cut(at: u8)
+  | drop_byte(at: u8)
+  | change_byte(at: u8, to: u8)
+  | add_field(name: Text)
+  | repeat_field
+
+fn damaged_line(damage: Damage) -> List<u8> {
+  var line = copy good_line.bytes
+  size = line.size
+  match damage {
+    :cut(at) => line.truncate(Int(at) % size)
+    :drop_byte(at) => _ = line.remove(Int(at) % size)
+    :change_byte(at, to) => line[Int(at) % size] = to
+    :add_field(name) => line = concat([line[..size - 1], ",{json.quote(name)}:1}"])
+    :repeat_field => line = concat([line[..size - 1], `,"result":"ok"}`])
+  }
+
+  line
+}
+
+fn is_refused(source: [u8]) -> Bool {
+  _ = parse_star(source) catch _ { return true }
+  false
+}
+
+// The numbers that follow the word "line".
+fn lines_named_in(message: Str) -> List<Int> {
+  message.split_text("line ").filter_map(rest => rest[..rest.skip(0, digits)].to_int())
+}
+
+const digits = ascii_set("0123456789")
+
+test "a message names the first wrong line, and no other" (damages: List<Damage?>) {
+  var source = List<u8>()
+  for damage in damages {
+    source.extend(if damage is some(done) { damaged_line(done) } else { concat([good_line]) })
+    source.push('\n')
+  }
+
+  first_wrong = source.split('\n').list().find_where(line => is_refused(line))
+  _ = parse_star(source) catch wrong {
+    expect first_wrong is some(at) and lines_named_in("{wrong}") == [at + 1]
+    return
+  }
+
+  expect first_wrong is none
+}
