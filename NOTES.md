@@ -31,6 +31,7 @@
 13. An excused station sends no probe and no follow-up.
 14. With a station excused, the report's table and both costs are exactly as they are without.
 15. No sheet that the command line names is silently ignored.
+16. A message about a wrong sheet names only the first wrong line.
 
 ## Other rules
 - The old module stays as it is, since it's what the lab compares against. That includes walking
@@ -60,7 +61,7 @@
   printed in quotes, as in JSON.
 - A sheet's line has exactly its four fields, in any order. Its names keep the rules for names in
   the network's file, so one with a control character is refused.
-- A line of a sheet is blank if it has only spaces, of any kind. Only the first wrong line is named.
+- A line of a sheet is blank if it has only spaces, of any kind.
 - A probe that's on the sheet twice counts as two, so two failures of one path can call a link down.
 - The network is checked before the sheet is read, so if both are wrong, the exit code is 1.
 - A diagnosis asks the old module for its paths only if a suspect is waiting for a follow-up. If the

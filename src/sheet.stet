@@ -1,5 +1,6 @@
 // A sheet lists a night's probes and their results, each as one line of JSON.
 import json { Json }
+import system { unquoted_line }
 import ./network { Name, NameIndex, Network, is_named }
 import ./probes { Probe }
 
@@ -33,7 +34,8 @@ pub data WrongLine { number: Int, fault: Fault }
 pub WrongLine is Shown {
   fn text(self) -> LogLine {
     match @fault {
-      :malformed(error) => "line {@number}: {error}"
+      // json is given one line at a time, so any line that it names is its own line 1.
+      :malformed(error) => "line {@number}: {unquoted_line("{error}".trim_prefix("line 1: "))}"
       :unknown_place(name) => "line {@number}: no station is named {name}"
       :unknown_link(name) => "line {@number}: no link is named {name}"
       :impossible_path =>
