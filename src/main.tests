@@ -699,3 +699,12 @@ test "a misspelled or extra field is blamed on its own line alone" with scenario
       == CommandResult { exit_code: 1, stderr: "probes: invalid sheet: line 3: {reason}\n" }
   })
 }
+
+test "a name with nothing to see is refused as blank" with scenarios {
+  reason = "can't be blank or have control characters"
+  expect_refusal(pair.replace(`"x"`, `"\u00ad"`), "\"links[0].name\": {reason}")
+  expect_refusal(
+    pair.replace(`"links"`, `"routers": ["\u3164 \ufe0f"], "links"`),
+    "\"routers[0]\": {reason}",
+  )
+}
