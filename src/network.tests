@@ -97,6 +97,28 @@ test "a blank name or a control character is refused, even one that comparing wo
   }
 }
 
+// Unicode's White_Space and Default_Ignorable_Code_Point, written out apart from the library's.
+fn is_invisible(char: Char) -> Bool {
+  match Int(char) {
+    0x9..=0xd | 0x20 | 0x85 | 0xa0 | 0x1680 | 0x2000..=0x200a | 0x2028..=0x2029 => true
+    0x202f | 0x205f | 0x3000 => true
+    0xad | 0x34f | 0x61c | 0x115f..=0x1160 | 0x17b4..=0x17b5 | 0x180b..=0x180f => true
+    0x200b..=0x200f | 0x202a..=0x202e | 0x2060..=0x206f | 0x3164 | 0xfe00..=0xfe0f | 0xfeff => true
+    0xffa0 | 0xfff0..=0xfff8 | 0x1bca0..=0x1bca3 | 0x1d173..=0x1d17a | 0xe0000..=0xe0fff => true
+    else => false
+  }
+}
+
+test "a character is a name, alone or among invisible ones, only if it's visible" {
+  for code in 0..=0x10ffff {
+    char = Char.of(u32(code)) else continue
+    is_name = not is_invisible(char) and not char.is_unsafe_to_print()
+    for name in ["{char}", "\u{ad} {char}\u{3000}\u{fe0f}"] {
+      expect (code, Name.of(name) is not none) == (code, is_name)
+    }
+  }
+}
+
 test "a value that's out of range, or a misspelled field, is refused" {
   expect parse_changed(": 3", ": 0") fails json.Error { path: "max_hops", .. }
   expect parse_changed(": 2", ": -1") fails json.Error { path: "stations[0].allowance", .. }
