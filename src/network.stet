@@ -11,7 +11,9 @@ pub type MaxHops = Int where it >= 1
 pub type Name = Text where is_printable(it), "can't be blank or have control characters"
 
 fn is_printable(name: Str) -> Bool {
-  not name.is_blank() and not name.char_list().any(char => char.is_unsafe_to_print())
+  chars = name.char_list()
+  chars.any(char => not char.is_space() and not unicode.is_default_ignorable(char))
+    and not chars.any(char => char.is_unsafe_to_print())
 }
 
 // Two names are the same if they have the same key. An invisible character can keep an accent from

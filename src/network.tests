@@ -43,7 +43,7 @@ const spellings: List<List<Text>> = [
   ["\u{c5}", "\u{212b}", "A\u{30a}"],
   ["q\u{307}\u{323}", "q\u{323}\u{307}"],
   ["\u{d55c}", "\u{1112}\u{1161}\u{11ab}"],
-  ["\u{ad}", "\u{3164}\u{fe0f}"],  // These are invisible, but don't count as blank.
+  ["\u{2800}", "\u{ad}\u{2800}"],  // This only looks empty, so it isn't blank.
 ]
 
 fn for_each_pair_of_spellings(check: fn(Str, Str, Bool)) {
@@ -89,7 +89,16 @@ test "a link's end finds the place that has the same name, and no other" {
 }
 
 test "a blank name or a control character is refused, even one that comparing would drop" {
-  name = each("\u{200b}", "\u{feff} ", "hub\u{200e}", "hub\u{202e}", "\u{61c}hub")
+  name = each(
+    "\u{200b}",
+    "\u{feff} ",
+    "\u{ad}",
+    "\u{3164}\u{fe0f}",
+    "hub\u{200e}",
+    "hub\u{202e}",
+    "\u{61c}hub",
+  )
+
   expect parse_changed("north", name) fails json.Error { path: "links[0].name", .. }
   expect parse_changed(`"to": "hub"`, "\"to\": \"{name}\"") fails json.Error {
     path: "links[0].to",

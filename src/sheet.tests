@@ -56,6 +56,7 @@ test "a line that isn't a probe's object is refused by its number, counting blan
     good_line.replace(`"ok"`, `"ok","result":"failed"`),
     good_line.replace(`"ok"`, `"ok","note":"late"`),
     good_line.replace("place0", "place0\u{200e}"),
+    good_line.replace("link0", "\u{ad}"),
   )
 
   expect parse_star("{good_line}\n\n{line}\nx") fails WrongLine { number: 3, fault: :malformed(_) }
