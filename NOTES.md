@@ -1,11 +1,7 @@
 # Notes
 
 ## Open questions
-- What should `--excuse` do when a receiver has no allowance for the probes that it would take over?
-  The ticket doesn't say, and turning them anyway would break rule 3, so the request is refused.
-  That's common where allowances are tight. On 12 meshes of 100 links and 30 stations, 66% of the
-  senders couldn't be excused with allowances of 2, 6% with 3, and none with 5. Turning other
-  stations' probes too could make room for some, but would change work that the ticket leaves alone.
+None.
 
 ## Rules that must always hold
 1. Any two links that the old selection could tell apart can still be told apart.
@@ -25,13 +21,16 @@
    same if they're equal once the characters that Unicode calls default ignorable are dropped and
    the rest is put in normal form C.
 10. However many links have failed, and even if one probe was lost by chance, a link that's called
-    down really is down. A failed link is never counted as up.
+    down really is down. A failed link is never counted as up. This assumes that no link fails or
+    recovers between the sheet's probes, and that each line was sent separately.
 11. No follow-up takes its sender beyond its allowance, counting every probe on the sheet.
 12. On the plan's own sheet, fully answered, `table:` agrees with the report's table.
 13. An excused station sends no probe and no follow-up.
 14. With a station excused, the report's table and both costs are exactly as they are without.
 15. No sheet that the command line names is silently ignored.
 16. A message about a wrong sheet names only the first wrong line.
+17. `--excuse` turns only that station's probes round, and is refused if a receiver would then go
+    over its allowance.
 
 ## Other rules
 - The old module stays as it is, since it's what the lab compares against. That includes walking
