@@ -700,6 +700,44 @@ test "a misspelled or extra field is blamed on its own line alone" with scenario
   })
 }
 
+test "in a chain, every link is a suspect once each probe to the last station fails"
+    with scenarios {
+  network = """
+    \{"max_hops": 3,
+     "stations": [
+       \{"name": "s0", "allowance": 2},
+       \{"name": "s1", "allowance": 2},
+       \{"name": "s2", "allowance": 2},
+       \{"name": "s3", "allowance": 2}],
+     "links": [
+       \{"name": "l0", "from": "s0", "to": "s1"},
+       \{"name": "l1", "from": "s1", "to": "s2"},
+       \{"name": "l2", "from": "s2", "to": "s3"}]}
+    """
+
+  night = line("s0", "s3", "l0 l1 l2", "failed")
+    + line("s1", "s3", "l1 l2", "failed")
+    + line("s2", "s3", "l2", "failed")
+
+  diagnosis = """
+    up: 0 of 3
+    suspect: l0, l1, l2
+    table: l2
+
+    probe  sender  receiver  links
+    4      s0      s1        l0
+    5      s1      s2        l1
+    6      s2      s3        l2
+
+    """
+
+  with_tool(() => {
+    write_file("night.jsonl", night)
+    expect run_command("--results night.jsonl -", input: network)
+      == CommandResult { stdout: diagnosis }
+  })
+}
+
 test "a name with nothing to see is refused as blank" with scenarios {
   reason = "can't be blank or have control characters"
   expect_refusal(pair.replace(`"x"`, `"\u00ad"`), "\"links[0].name\": {reason}")
