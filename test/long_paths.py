@@ -1,9 +1,11 @@
 #!/usr/bin/env python3
 """Checks that a diagnosis takes about the plan's time, or less, where the paths are long."""
 
+import itertools
+import random
 import time
 
-from nights import line_of, save
+from nights import line_of, possible_paths, save
 from read_back import probe_paths, read_probes, run
 
 
@@ -27,6 +29,34 @@ def diagnose_in_time(network, sheet):
 def chain(link_count):
     return {f"l{at}": (f"s{at}", f"s{at + 1}") for at in range(link_count)}
 
+
+def draw_sheet(paths, rng):
+    """Many long probes fail, which go to one station, are equally long, or are drawn freely."""
+    model = rng.choice(paths[len(paths) // 2 :])
+    alike = rng.choice(
+        [
+            [path for path in paths if path.receiver == model.receiver],
+            [path for path in paths if len(path.links) == len(model.links)],
+            paths,
+        ]
+    )
+    sheet = [line_of(path, "failed") for path in rng.sample(alike, min(len(alike), 150))]
+    short = rng.choices(paths[:600], k=rng.randrange(4))
+    return sheet + [line_of(path, rng.choice(["ok", "failed"])) for path in short]
+
+
+# The last links make a chain, a ring, a chain with one link doubled, and a chain with a branch.
+last_links = [("s149", "s150"), ("s149", "s0"), ("s75", "s76"), ("s50", "s150")]
+for seed, (ends, sender_share) in enumerate(itertools.product(last_links, [0, 0.1, 1])):
+    rng = random.Random(seed)
+    stations = {f"s{at}": rng.choice([2, 500]) * (rng.random() < sender_share) for at in range(151)}
+    network = stations, chain(149) | {"last": ends}, 150
+    try:
+        diagnosis = diagnose_in_time(network, draw_sheet(possible_paths(*network), rng))
+        assert "\nsuspect: " in diagnosis
+    except Exception as error:
+        error.add_note(f"The seed was {seed}")
+        raise
 
 # Each station's probe to the last one fails.
 links = chain(300)
