@@ -65,7 +65,8 @@ None.
 - The network is checked before the sheet is read, so if both are wrong, the exit code is 1.
 - A diagnosis asks the old module for its paths only if a suspect is waiting for a follow-up. If the
   module then fails, the command exits with 4 and prints nothing.
-- A diagnosis should take no longer than planning that network.
+- Apart from reading its sheet, a diagnosis should take about as long as planning that network, or
+  less.
 - The name after `--excuse` is checked after the network, and before the sheet is read or the old
   module is asked. Only rule 9 applies to it, so it may have a control character that rule 9 drops.
 - If several receivers can't afford an excused station's probes, the refusal names the first in the

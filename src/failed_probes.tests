@@ -4,7 +4,7 @@ import ./samples { entry, probe }
 import ./sheet { Outcome }
 
 fn is_sure_to_fail(links: [Size], entries: [Entry]) -> Bool {
-  FailedProbes(entries, Findings(entries, 6).states).rule_out(probe(0, 1, links))
+  FailedProbes(entries, Findings(entries, 6).states).rule_out([probe(0, 1, links)]) == [true]
 }
 
 test "a path has to hold all the open links of two failed probes, in any order" {
@@ -27,7 +27,7 @@ fn some_links(edit rng: random.Rng) -> List<Size> {
   links
 }
 
-test "it agrees with comparing the path with each failed probe" {
+test "it agrees with comparing each path with each failed probe" {
   var rng = random.new(1), sure_count = 0
   for _ in 0..3000 {
     var entries = List<Entry>()
@@ -37,13 +37,16 @@ test "it agrees with comparing the path with each failed probe" {
     }
 
     up = entries.filter(entry => entry.outcome == :ok).flat_map(entry => entry.probe.links)
-    path = some_links(edit rng)
-    held = entries.count(
-      entry => not entry.probe.links.all(link => up.has(link))
-        and entry.probe.links.all(link => up.has(link) or path.has(link))
+    paths: List<Probe> = List.filled_by(1 + rng.below(140), _ => probe(0, 1, some_links(edit rng)))
+    held = paths.map(
+      path => entries.count(
+        entry => not entry.probe.links.all(link => up.has(link))
+          and entry.probe.links.all(link => up.has(link) or path.links.has(link))
+      )
     )
-    expect is_sure_to_fail(path, entries) == (held >= 2)
-    if held >= 2 { sure_count += 1 }
+    expect FailedProbes(entries, Findings(entries, 6).states).rule_out(paths)
+      == held.map(count => count >= 2)
+    if held[0] >= 2 { sure_count += 1 }
   }
 
   expect 500 < sure_count < 2500

@@ -24,8 +24,8 @@ pub fn propose(network: Network, entries: [Entry], states: [State], excused: Siz
   suspects = waiting_suspects(entries, states)
   if suspects.is_empty() { return [] }
   paths = old_planner.list_paths(network)
-  failed = FailedProbes(entries, states)
-  choose(suspects, paths, failed, entries, states, network.allowances, excused)
+  sure_to_fail = FailedProbes(entries, states).rule_out(paths)
+  choose(suspects, paths, sure_to_fail, entries, states, network.allowances, excused)
 }
 
 // Returns the suspects that no pending probe crosses.
@@ -54,10 +54,15 @@ spec fn is_spent(
       >= allowance
 }
 
+// The probe is one of the paths, and isn't sure to fail.
+spec fn is_worth_sending(probe: Probe, paths: [Probe], sure_to_fail: [Bool]) -> Bool {
+  any at, path in paths { path == probe and sure_to_fail.get(at) == false }
+}
+
 fn choose(
   suspects: [Size],
   paths: [Probe],
-  failed: FailedProbes,
+  sure_to_fail: [Bool],
   entries: [Entry],
   states: [State],
   allowances: [Allowance],
@@ -65,8 +70,9 @@ fn choose(
 ) -> List<Probe> {
   proved require every suspect in suspects { states.get(suspect) == :suspect }
   proved require every path in paths { path.sender < allowances.size }
+  proved require sure_to_fail.size == paths.size
   claim keep_to_allowances(result, entries, allowances)
-  claim every probe in result { paths.has(probe) and not failed.rule_out(probe) }
+  claim every probe in result { is_worth_sending(probe, paths, sure_to_fail) }
   claim every probe in result { probe.sender != excused }
 
   // Each follow-up crosses a suspect that no earlier one does.
@@ -79,24 +85,25 @@ fn choose(
   // A suspect goes without only if each path that crosses it is sure to fail, can't be paid for, or
   // is the excused station's.
   claim every suspect in suspects {
-    is_crossed_by_any(result, suspect) or every path in paths {
+    is_crossed_by_any(result, suspect) or every at, path in paths {
       if path.crosses(suspect) and path.sender != excused {
-        failed.rule_out(path) or is_spent(path.sender, result, entries, allowances)
+        sure_to_fail[at] or is_spent(path.sender, result, entries, allowances)
       }
     }
   }
 
-  candidates = candidates_by_link(paths, failed, states)
+  candidates = candidates_by_link(paths, sure_to_fail, states)
+  ranks = paths.map(path => (not_up_count(path, states), path.links.size))
   var spare = spare_allowances(entries.map(entry => entry.probe), allowances)
   var chosen = List<Probe>(), covered = Set<Size>()
   for turn, suspect in suspects {
     invariant every link in 0..states.size { covered.has(link) == is_crossed_by_any(chosen, link) }
-    invariant every probe in chosen { paths.has(probe) and not failed.rule_out(probe) }
+    invariant every probe in chosen { is_worth_sending(probe, paths, sure_to_fail) }
 
     invariant every done in suspects[..turn] {
-      is_crossed_by_any(chosen, done) or every path in paths {
+      is_crossed_by_any(chosen, done) or every at, path in paths {
         if path.crosses(done) and path.sender != excused {
-          failed.rule_out(path) or is_spent(path.sender, chosen, entries, allowances)
+          sure_to_fail[at] or is_spent(path.sender, chosen, entries, allowances)
         }
       }
     }
@@ -111,8 +118,7 @@ fn choose(
     if covered.has(suspect) { continue }
     sendable =
       candidates[suspect].filter(at => paths[at].sender != excused and spare[paths[at].sender] > 0)
-    best = sendable.min_by(at => (not_up_count(paths[at], states), paths[at].links.size, at))
-      else continue
+    best = sendable.min_by(at => (ranks[at], at)) else continue
     spare[paths[best].sender] -= 1
     covered.extend(paths[best].links)
     chosen.push(paths[best])
@@ -122,17 +128,18 @@ fn choose(
 }
 
 // Returns, for each suspect, the positions of the paths that cross it and aren't sure to fail.
-fn candidates_by_link(paths: [Probe], failed: FailedProbes, states: [State]) -> List<List<Size>> {
+fn candidates_by_link(paths: [Probe], sure_to_fail: [Bool], states: [State]) -> List<List<Size>> {
+  proved require sure_to_fail.size == paths.size
   claim result.size == states.size
   claim every link, positions in result {
     every at in positions {
-      at < paths.size and paths[at].crosses(link) and not failed.rule_out(paths[at])
+      at < paths.size and paths[at].crosses(link) and not sure_to_fail[at]
     }
   }
 
   claim every link, positions in result {
     every at, path in paths {
-      if states[link] == :suspect and path.crosses(link) and not failed.rule_out(path) {
+      if states[link] == :suspect and path.crosses(link) and not sure_to_fail[at] {
         positions.has(at)
       }
     }
@@ -140,7 +147,7 @@ fn candidates_by_link(paths: [Probe], failed: FailedProbes, states: [State]) -> 
 
   var candidates = List.filled(states.size, List<Size>())
   for at, path in paths {
-    if failed.rule_out(path) { continue }
+    if sure_to_fail[at] { continue }
     for link in path.links {
       if states[link] == :suspect { candidates[link].push(at) }
     }
