@@ -268,6 +268,42 @@ test "a station may be relieved of several probes" with scenarios {
     """)
 }
 
+test "a probe is exchanged for one that watches another link too" with scenarios {
+  network = """
+    \{"max_hops": 2,
+     "stations": [
+       \{"name": "a", "allowance": 0},
+       \{"name": "b", "allowance": 0},
+       \{"name": "c", "allowance": 1},
+       \{"name": "d", "allowance": 0},
+       \{"name": "e", "allowance": 2}],
+     "links": [
+       \{"name": "ab", "from": "a", "to": "b"},
+       \{"name": "be", "from": "b", "to": "e"},
+       \{"name": "cd", "from": "c", "to": "d"},
+       \{"name": "bc", "from": "b", "to": "c"}]}
+    """
+
+  expect_report(network, """
+    probe  sender  receiver  links
+    1      c       d         cd
+    2      e       a         be, ab
+    3      e       c         be, bc
+
+    failed probes -> suspect links
+    none -> no failure
+    1 -> cd
+    2 -> ab
+    2, 3 -> be
+    3 -> bc
+
+    cost  probes  hops  links pinpointed
+    old   3       4     3 of 4
+    new   3       5     4 of 4
+
+    """)
+}
+
 fn expect_refusal(network: Str, mistake: Str) {
   with_tool(() => {
     expect run_command("-", input: network)

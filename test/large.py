@@ -6,7 +6,7 @@ import time
 
 from excuses import check_excuses
 from nights import check_night, line_of, possible_paths, read_sheet, save
-from read_back import check, run
+from read_back import NO_FAILURE, check, read_table, run
 
 
 def mesh(place_count, link_count, seed=1):
@@ -25,6 +25,15 @@ assert new_count < old_count / 2, (old_count, new_count)
 
 # There's too little allowance here to tell every pair apart.
 check(every_other_place(200, 1), mesh(200, 500), max_hops=4)
+
+# Here the old selection spends every allowance on short paths, and leaves most links unwatched.
+for seed in range(1, 21):
+    network = every_other_place(60, 1), mesh(60, 100, seed), 5
+    check(*network)
+    table = read_table(run(*network).split("\n\n")[1].splitlines()[1:])
+    unwatched = len(table.pop(()) - {NO_FAILURE})
+    pinpointed = sum(len(row) == 1 for row in table.values())
+    assert pinpointed >= 55 and unwatched <= 35, (seed, pinpointed, unwatched)
 
 # Some of these stations can only afford a probe if others take theirs over.
 for seed in range(60):
