@@ -31,6 +31,9 @@ None.
 16. A message about a wrong sheet names only the first wrong line.
 17. `--excuse` turns only that station's probes round, and is refused if a receiver would then go
     over its allowance.
+18. No station could add a row to the table by exchanging one of its probes for another of its
+    paths, unless that would confuse two failures that the old selection told apart. "No failure"
+    counts as one.
 
 ## Other rules
 - The old module stays as it is, since it's what the lab compares against. That includes walking

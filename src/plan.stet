@@ -1,5 +1,6 @@
 // Runs the old module and then the new selection. The claims here are the program's promises.
 import ./diagnosis { keeps_apart, tells_more_apart }
+import ./exchanging { leaves_no_better_exchange }
 import ./network { Network }
 import ./old_planner { OldPlanner }
 import ./probes { Probe, within_allowances }
@@ -43,6 +44,14 @@ pub fn Plan.new(network: Network) -> Plan {
     last old_planner.ask returned answer
       and leaves_no_affordable_split(
         result.selection, answer.paths, network.allowances, network.links.size,
+      )
+  }
+
+  // Nor could a station add a row by exchanging a probe, unless that lost one of the old pairs.
+  claim if succeeds {
+    last old_planner.ask returned answer
+      and leaves_no_better_exchange(
+        result.selection, answer.paths, result.old_selection, network.links.size,
       )
   }
 

@@ -2,6 +2,7 @@
 import ./diagnosis {
   can_replace, keeps_apart, outcome_count, outcomes_grow, suspect_table, tells_more_apart,
 }
+import ./exchanging { leaves_no_better_exchange }
 import ./network { Network }
 import ./old_planner { OldPlan }
 import ./probes { Probe, hop_count, routes_repeat_no_link, within_allowances }
@@ -18,6 +19,7 @@ pub fn select(network: Network, old_plan: OldPlan) -> List<Probe> {
   claim every probe in result { probe.is_possible_in(network) }
   claim is_pruned(result, network.links.size)
   claim leaves_no_affordable_split(result, old_plan.paths, network.allowances, network.links.size)
+  claim leaves_no_better_exchange(result, old_plan.paths, old_plan.selection, network.links.size)
   claim if result.size > old_plan.selection.size {
     tells_more_apart(result, old_plan.selection, network.links.size)
   }

@@ -19,6 +19,15 @@ fn pairs_told_apart(probes: [Probe], link_count: Int) -> Set<(Int, Int)> {
   pairs
 }
 
+fn row_count(probes: [Probe], link_count: Int) -> Int {
+  var rows = Set<List<Bool>>()
+  for failure in -1..link_count {
+    rows.add(probes.map(probe => probe.links.any(link => link == failure)))
+  }
+
+  rows.size
+}
+
 // Tries every way of turning the probes round, and keeps what each leaves of the allowances.
 fn stations_that_can_afford_another(probes: [Probe], allowances: [Allowance]) -> Set<Int> {
   var ways = Set<List<Int>>()
@@ -66,6 +75,16 @@ fn expect_the_rules(network: Network) {
   for station in stations_that_can_afford_another(chosen, network.allowances) {
     usable = old_plan.paths.filter(path => path.sender == station)
     expect pairs.has_all(pairs_told_apart(usable, link_count))
+  }
+
+  // An exchange that would add a row loses one of the old pairs.
+  for at, probe in chosen {
+    for path in old_plan.paths.filter(path => path.sender == probe.sender) {
+      exchanged = chosen[..at] + [path] + chosen[at + 1..]
+      if row_count(exchanged, link_count) > row_count(chosen, link_count) {
+        expect not pairs_told_apart(exchanged, link_count).has_all(old_pairs)
+      }
+    }
   }
 }
 

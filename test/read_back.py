@@ -1,4 +1,4 @@
-"""Runs the built program on a network, and checks rules 1 to 8 in NOTES.md from what it prints.
+"""Runs the built program on a network, and checks its report against rules 1 to 8 and 18 in NOTES.md.
 
 `allowances` maps each station's name to its allowance, and `links` each link's name to its ends.
 """
@@ -104,6 +104,30 @@ def stations_that_can_afford_another(probes, allowances):
     return able
 
 
+def better_exchanges(probes, paths, table, old_key_of):
+    """Yields each probe and path whose exchange adds a row, and keeps the old pairs apart."""
+    key_of = row_keys(table)
+    splitting = defaultdict(list)  # No other path could add a row, even as an extra probe.
+    for sender, crossed in paths:
+        if not all(table[key_of[name]] <= crossed for name in crossed):
+            splitting[sender].append(crossed)
+
+    for number, probe in enumerate(probes, 1):
+        if not splitting[probe.sender]:
+            continue
+        merged = defaultdict(set)
+        for key, row in table.items():
+            merged[tuple(other for other in key if other != number)] |= row
+        merged_key_of = row_keys(merged)
+        for crossed in splitting[probe.sender]:
+            cut = {merged_key_of[name] for name in crossed}
+            halves = [half for key in cut for half in (merged[key] & crossed, merged[key] - crossed)]
+            if len(merged) - len(cut) + sum(map(bool, halves)) > len(table):
+                rows = halves + [row for key, row in merged.items() if key not in cut]
+                if all(len({old_key_of[name] for name in row}) <= 1 for row in rows):
+                    yield probe, crossed
+
+
 def check(allowances, links, max_hops):
     """Returns the number of probes in the old selection and in the new one."""
     sections = run(allowances, links, max_hops).split("\n\n")
@@ -143,6 +167,11 @@ def check(allowances, links, max_hops):
         if path.sender in able:
             crossed = {link_names[link] for link in path.links}
             assert all(table[key_of[name]] <= crossed for name in crossed), path
+
+    # Rule 18.
+    named_paths = [(path.sender, {link_names[link] for link in path.links}) for path in paths]
+    better = next(better_exchanges(probes, named_paths, table, old_key_of), None)
+    assert better is None, better
 
     order = [(stations.index(probe.sender), stations.index(probe.receiver)) for probe in probes]
     assert order == sorted(order)
