@@ -1,6 +1,8 @@
 // Exchanges a station's probes for its other paths, where the allowances leave no room to add any.
 import ./diagnosis { keeps_apart, outcome_count }
+import ./network { Network }
 import ./probes { Probe }
+import ./splitting { Groups, can_be_split }
 
 // No station could add a row to the table by exchanging one of its probes for another of its paths,
 // without confusing two failures that `reference` tells apart.
@@ -18,4 +20,79 @@ pub spec fn leaves_no_better_exchange(
       }
     }
   }
+}
+
+// Exchanges probes so that the table has more rows, and `reference` loses no pair. Returns none if
+// it finds no way to.
+pub fn with_more_rows(
+  probes: [Probe],
+  paths: [Probe],
+  reference: [Probe],
+  network: Network,
+) -> List<Probe>? {
+  proved require every path in paths { path.is_possible_in(network) }
+
+  // Where the allowances are ample, the table already has every row that any probes could give it.
+  if not can_be_split(probes, paths, network) { return none }
+
+  exchanged = exchange_each(probes, paths, reference, network)
+  if exchanged != probes { exchanged } else { none }
+}
+
+// Gives each probe in turn the chance to be exchanged.
+fn exchange_each(
+  start: [Probe],
+  paths: [Probe],
+  reference: [Probe],
+  network: Network,
+) -> List<Probe> {
+  proved require every path in paths { path.is_possible_in(network) }
+
+  own_paths = positions_by_sender(paths, network.allowances.size)
+  var probes = copy start
+  for at in 0..probes.size {
+    choices = own_paths[probes[at].sender]
+    if best_exchange(probes, at, choices, paths, reference, network.links.size) is some(choice) {
+      probes[at] = paths[choice]
+    }
+  }
+
+  probes
+}
+
+fn positions_by_sender(paths: [Probe], station_count: Size) -> List<List<Size>> {
+  var positions = List.filled(station_count, List<Size>())
+  for at, path in paths { positions[path.sender].push(at) }
+  positions
+}
+
+// Returns the best of `choices`, which are positions in `paths`, to take the place of the probe at
+// `at`, or none if it should stay. More rows are best, then more pairs, and then fewer hops.
+fn best_exchange(
+  probes: [Probe],
+  at: Size,
+  choices: [Size],
+  paths: [Probe],
+  reference: [Probe],
+  link_count: Size,
+) -> Size? {
+  others = probes[..at] + probes[at + 1..]
+  var groups = Groups(others, link_count)
+  var with_reference = Groups(others + reference, link_count)
+  own = groups.worth_of(probes[at])
+  var best: Size? = none, best_rank = (own.rows, own.pairs, -probes[at].links.size)
+  for choice in choices {
+    path = paths[choice]
+    worth = groups.worth_of(path)
+    rank = (worth.rows, worth.pairs, -path.links.size)
+    if worth.rows <= own.rows or rank <= best_rank { continue }
+
+    // The exchange loses none of the reference's pairs if the reference would add no row to it.
+    if with_reference.worth_of(path).rows == worth.rows {
+      best = choice
+      best_rank = rank
+    }
+  }
+
+  best
 }

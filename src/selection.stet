@@ -2,7 +2,7 @@
 import ./diagnosis {
   can_replace, keeps_apart, outcome_count, outcomes_grow, suspect_table, tells_more_apart,
 }
-import ./exchanging { leaves_no_better_exchange }
+import ./exchanging { leaves_no_better_exchange, with_more_rows }
 import ./network { Network }
 import ./old_planner { OldPlan }
 import ./probes { Probe, hop_count, routes_repeat_no_link, within_allowances }
@@ -48,11 +48,11 @@ pub fn select(network: Network, old_plan: OldPlan) -> List<Probe> {
   is_fresh_best = is_safe and rank(fresh, link_count) >= rank(inherited, link_count)
   best = if is_fresh_best { fresh } else { inherited }
 
-  // Turning comes last, where it can only add rows. Any earlier, it could lead the search to spend
-  // the allowances on worse paths.
-  chosen = refine_by_turning(best, old_plan.paths, network)
-  proof outcomes_grow(chosen, best, link_count)
-  chosen
+  // Turning and exchanging come last, where they can only add rows. Any earlier, they could lead
+  // the search to spend the allowances on worse paths.
+  turned = refine_by_turning(best, old_plan.paths, network)
+  proof outcomes_grow(turned, best, link_count)
+  refine_by_exchanging(turned, old_plan.paths, old_plan.selection, network)
 }
 
 // Pruning frees allowance, which may pay for another split, so the two take turns until nothing
@@ -118,6 +118,26 @@ fn refine_by_turning(start: [Probe], paths: [Probe], network: Network) -> List<P
     prune(edit probes, network.links.size)
     proof outcomes_grow(probes, before, network.links.size)
   }
+}
+
+// Exchanges can leave a probe unneeded, or make room for one by changing who receives another. So
+// each round of them is followed by pruning and splitting.
+fn refine_by_exchanging(
+  start: [Probe],
+  paths: [Probe],
+  reference: [Probe],
+  network: Network,
+) -> List<Probe> {
+  proved require every path in paths { path.is_possible_in(network) }
+
+  var probes = copy start
+  while with_more_rows(probes, paths, reference, network) is some(better) {
+    probes = better
+    prune(edit probes, network.links.size)
+    probes = refine_by_turning(probes, paths, network)
+  }
+
+  probes
 }
 
 spec fn beats(probes: [Probe], rival: [Probe], link_count: Size) -> Bool {

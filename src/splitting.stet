@@ -49,14 +49,14 @@ pub spec fn leaves_no_affordable_split(
 
 // The groups of failures that look alike. `crossed` is scratch space, and is all zeros between
 // calls.
-type Groups { group_of: List<Size>, sizes: List<Size>, crossed: List<Size> }
+pub type Groups { group_of: List<Size>, sizes: List<Size>, crossed: List<Size> }
   claim @crossed.size == @sizes.size and every count in @crossed { count == 0 }
   claim every group in @group_of { group < @sizes.size }
   claim every group, size in @sizes {
     size == members_among(range_list(0, @group_of.size), @group_of, group)
   }
 
-fn Groups.new(probes: [Probe], link_count: Size) -> Groups {
+pub fn Groups.new(probes: [Probe], link_count: Size) -> Groups {
   claim result.describes(probes, link_count)
 
   suspects = suspect_table(probes, link_count)
@@ -100,11 +100,13 @@ fn Groups.new(probes: [Probe], link_count: Size) -> Groups {
   Groups { group_of, sizes: rows.map(row => row.size), crossed: List.filled(rows.size, 0) }
 }
 
-// Counts the pairs of look-alike failures that the path would tell apart. That's highest for a path
-// that cuts large groups in half.
-fn Groups.pairs_split_by(edit self, path: Probe) -> Int {
+// With one more probe, the table would have this many rows, and this many more pairs of failures
+// would be told apart. A path that cuts large groups in half splits the most pairs.
+pub data Worth { rows: Int, pairs: Int }
+
+pub fn Groups.worth_of(edit self, path: Probe) -> Worth {
   proved require path.has_distinct_links(@group_of.size)
-  claim (result > 0) == cuts_a_group(path, @group_of)
+  claim (result.pairs > 0) == cuts_a_group(path, @group_of)
   claim @group_of == old @group_of
 
   for hop, link in path.links {
@@ -122,7 +124,7 @@ fn Groups.pairs_split_by(edit self, path: Probe) -> Int {
     crossed_members(path, @group_of, group)
   }
 
-  var pairs = 0
+  var rows: Int = @sizes.size, pairs = 0
   for hop, link in path.links {
     invariant every group, count in @crossed {
       count
@@ -139,11 +141,13 @@ fn Groups.pairs_split_by(edit self, path: Probe) -> Int {
     }
 
     group = @group_of[link]
-    pairs += @crossed[group] * (@sizes[group] - @crossed[group])
+    split_here = @crossed[group] * (@sizes[group] - @crossed[group])
+    pairs += split_here
+    rows += Int(split_here > 0)
     @crossed[group] = 0  // This also keeps the group from being counted twice.
   }
 
-  pairs
+  Worth { rows, pairs }
 }
 
 // Returns the affordable path that splits the most pairs, or none if none splits any. A tie goes to
@@ -172,7 +176,7 @@ fn best_path(paths: [Probe], take groups: Groups, spare: [Int]) -> Size? {
     }
 
     if spare[path.sender] <= 0 { continue }
-    pairs = groups.pairs_split_by(path)
+    pairs = groups.worth_of(path).pairs
     rank = (pairs, -path.links.size, spare[path.sender])
     if pairs > 0 and rank > best_rank {
       best = at
@@ -181,6 +185,14 @@ fn best_path(paths: [Probe], take groups: Groups, spare: [Int]) -> Size? {
   }
 
   best
+}
+
+// Some station with an allowance, spent or not, has a path that would tell more failures apart.
+pub fn can_be_split(probes: [Probe], paths: [Probe], network: Network) -> Bool {
+  proved require every path in paths { path.is_possible_in(network) }
+
+  allowances = network.allowances.map(allowance => Int(allowance))
+  best_path(paths, Groups(probes, network.links.size), allowances) is not none
 }
 
 pub fn split(edit probes: List<Probe>, paths: [Probe], allowances: [Allowance], link_count: Size) {
