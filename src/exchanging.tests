@@ -20,3 +20,20 @@ test "an exchange may leave a link unwatched, unless the reference watches it" {
   expect exchanged(network, probes, probes[..1]) == [probes[0], probe(0, 4, [0, 3])]
   expect exchanged(network, probes, probes) is none
 }
+
+test "lengthening one probe can free another to cross a new link" {
+  // Station 1 can only go on to link 2 once station 0's probe tells that apart from link 1.
+  network = network_of([1, 1, 0, 0], [(0, 1), (1, 2), (2, 3)], 2)
+  paths = old_planner.list_paths(network)
+  probes = [probe(0, 1, [0]), probe(1, 2, [1])]
+  expect exchange_each(probes, :add_rows, paths, probes, network) == probes
+  expect exchanged(network, probes, probes) == [probe(0, 2, [0, 1]), probe(1, 3, [1, 2])]
+}
+
+test "exchanges that lead to no more rows aren't kept" {
+  // One probe gives two rows, whichever links it crosses.
+  network = network_of([1, 0, 0], [(0, 1), (1, 2), (1, 2)])
+  probes = [probe(0, 1, [0])]
+  expect exchange_each(probes, :shorten, old_planner.list_paths(network), [], network) != probes
+  expect exchanged(network, probes, []) is none
+}

@@ -80,3 +80,9 @@ for sheet in outage, outage * 100, long_paths:
     diagnosis, diagnosis_time = timed_run(*network, "--results", save(sheet))
     assert diagnosis.startswith("up: 0 of 1000\n") and "\n\nprobe " in diagnosis
     assert diagnosis_time <= planning_time, (len(sheet), diagnosis_time, planning_time)
+
+# With tight allowances, the same mesh takes about as long to plan, and most links are pinpointed.
+report, tight_time = timed_run(every_other_place(600, 1), *network[1:])
+pinpointed = int(report.split()[-3])
+assert pinpointed >= 750, pinpointed
+assert tight_time <= 4 * planning_time, (tight_time, planning_time)
