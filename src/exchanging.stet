@@ -1,11 +1,26 @@
 // Exchanges a station's probes for its other paths, where the allowances leave no room to add any.
-import ./diagnosis { keeps_apart, outcome_count, suspect_table }
-import ./network { Network }
-import ./probes { Probe }
-import ./splitting { Groups, can_be_split }
+part proofs/exchanging
 
-// No station could add a row to the table by exchanging one of its probes for another of its paths,
-// without confusing two failures that `reference` tells apart.
+import ./diagnosis { keeps_apart, outcome_count, outcomes_grow, suspect_table, tells_apart }
+import ./network { Network }
+import ./probes { Probe, routes_repeat_no_link, within_allowances }
+import ./splitting { Groups, a_cut_adds_one_row, can_be_split, splits }
+
+// With the path in place of the probe at `at`, the table would have more rows, and would still tell
+// apart any two failures that `reference` does.
+spec fn is_better_exchange(
+  probes: [Probe],
+  at: Int,
+  path: Probe,
+  reference: [Probe],
+  link_count: Size,
+) -> Bool {
+  0 <= at < probes.size
+    and keeps_apart(probes.with_item_at(at, path), reference, link_count)
+    and outcome_count(probes.with_item_at(at, path), link_count) > outcome_count(probes, link_count)
+}
+
+// No station has a better exchange for one of its probes among its own paths.
 pub spec fn leaves_no_better_exchange(
   probes: [Probe],
   paths: [Probe],
@@ -14,12 +29,18 @@ pub spec fn leaves_no_better_exchange(
 ) -> Bool {
   every at, probe in probes {
     every path in paths {
-      exchanged = probes.with_item_at(at, path)
-      if path.sender == probe.sender and keeps_apart(exchanged, reference, link_count) {
-        outcome_count(exchanged, link_count) <= outcome_count(probes, link_count)
+      if path.sender == probe.sender {
+        not is_better_exchange(probes, at, path, reference, link_count)
       }
     }
   }
+}
+
+// The probes are possible and affordable, and lose none of the reference's pairs.
+pub spec fn keeps_the_rules(probes: [Probe], reference: [Probe], network: Network) -> Bool {
+  within_allowances(probes, network.allowances)
+    and keeps_apart(probes, reference, network.links.size)
+    and every probe in probes { probe.is_possible_in(network) }
 }
 
 // Which exchanges to make. More rows are always best, then more pairs told apart, and then the hops
@@ -38,10 +59,33 @@ pub fn with_more_rows(
   reference: [Probe],
   network: Network,
 ) -> List<Probe>? {
+  proved require keeps_the_rules(probes, reference, network)
   proved require every path in paths { path.is_possible_in(network) }
+  claim terminates
+  claim if result is none {
+    leaves_no_better_exchange(probes, paths, reference, network.links.size)
+  }
+
+  claim if result is some(better) {
+    keeps_the_rules(better, reference, network)
+      and outcome_count(better, network.links.size) > outcome_count(probes, network.links.size)
+  }
 
   // Where the allowances are ample, the table already has every row that any probes could give it.
-  if not can_be_split(probes, paths, network) { return none }
+  if not can_be_split(probes, paths, network) {
+    prove every at, probe in probes {
+      every path in paths {
+        if path.sender == probe.sender {
+          not is_better_exchange(probes, at, path, reference, network.links.size)
+        }
+      }
+    } by {
+      prove network.allowances[probe.sender] > 0
+      only_a_split_adds_a_row(probes, at, path, network.links.size)
+    }
+
+    return none
+  }
 
   exchanged = exchange_each(probes, :add_rows, paths, reference, network)
   if exchanged != probes { return exchanged }
@@ -63,22 +107,54 @@ fn exchange_each(
   reference: [Probe],
   network: Network,
 ) -> List<Probe> {
+  proved require keeps_the_rules(start, reference, network)
   proved require every path in paths { path.is_possible_in(network) }
-
-  own_paths = positions_by_sender(paths, network.allowances.size)
-  var probes = copy start
-  for at in 0..probes.size {
-    choices = own_paths[probes[at].sender]
-    if best_exchange(probes, at, aim, choices, paths, reference, network.links.size)
-        is some(choice) {
-      probes[at] = paths[choice]
+  claim terminates
+  claim keeps_the_rules(result, reference, network)
+  claim if aim.must_add_a_row {
+    if result == start {
+      leaves_no_better_exchange(start, paths, reference, network.links.size)
+    } else {
+      outcome_count(result, network.links.size) > outcome_count(start, network.links.size)
     }
+  }
+
+  link_count = network.links.size
+  own_paths = positions_by_sender(paths, network.allowances.size)
+  prove every path in paths { path.has_distinct_links(link_count) } by {
+    routes_repeat_no_link(path, network)
+  }
+
+  var probes = copy start
+  for at in 0..start.size {
+    invariant probes.size == start.size and keeps_the_rules(probes, reference, network)
+    invariant if aim.must_add_a_row {
+      outcome_count(probes, link_count) > outcome_count(start, link_count)
+        or (probes == start and every done in 0..at {
+          every path in paths {
+            if path.sender == start[done].sender {
+              not is_better_exchange(start, done, path, reference, link_count)
+            }
+          }
+        })
+    }
+
+    proof routes_repeat_no_link(probes[at], network)
+    choices = own_paths[probes[at].sender]
+    choice = best_exchange(probes, at, aim, choices, paths, reference, link_count) else continue
+    probes[at] = paths[choice]
   }
 
   probes
 }
 
 fn positions_by_sender(paths: [Probe], station_count: Size) -> List<List<Size>> {
+  claim result.size == station_count
+  claim every at, path in paths { path.sender < station_count and result[path.sender].has(at) }
+  claim every station, positions in result {
+    every at in positions { at < paths.size and paths[at].sender == station }
+  }
+
   var positions = List.filled(station_count, List<Size>())
   for at, path in paths { positions[path.sender].push(at) }
   positions
@@ -95,14 +171,59 @@ fn best_exchange(
   reference: [Probe],
   link_count: Size,
 ) -> Size? {
+  proved require at < probes.size and probes[at].has_distinct_links(link_count)
+  proved require every choice in choices {
+    choice < paths.size and paths[choice].has_distinct_links(link_count)
+  }
+
+  claim terminates
+  claim if result is some(choice) {
+    choices.has(choice)
+      and keeps_apart(probes.with_item_at(at, paths[choice]), reference, link_count)
+      and if aim.must_add_a_row {
+        is_better_exchange(probes, at, paths[choice], reference, link_count)
+      }
+  }
+
+  claim if result is none {
+    every choice in choices {
+      not is_better_exchange(probes, at, paths[choice], reference, link_count)
+    }
+  }
+
   others = probes[..at] + probes[at + 1..]
   var groups = Groups(others, link_count)
   var with_reference = Groups(others + reference, link_count)
+  spec first_groups = groups
+  spec first_with_reference = with_reference
   own = groups.worth_of(probes[at])
+  prove own.rows == outcome_count(probes, link_count) by {
+    an_exchange_is_one_more_probe(groups, probes, at, probes[at], link_count)
+    prove probes.with_item_at(at, probes[at]) == probes
+  }
+
   var best: Size? = none
   var best_rank = (own.rows, own.pairs, aim.worth_of_a_hop * probes[at].links.size)
-  for choice in choices {
+  for turn, choice in choices {
+    invariant groups == first_groups and with_reference == first_with_reference
+    invariant best_rank.0 >= own.rows
+    invariant if best is none {
+      best_rank.0 == own.rows and every done in choices[..turn] {
+        not is_better_exchange(probes, at, paths[done], reference, link_count)
+      }
+    }
+
+    invariant if best is some(found) {
+      choices.has(found)
+        and keeps_apart(probes.with_item_at(at, paths[found]), reference, link_count)
+        and if aim.must_add_a_row {
+          is_better_exchange(probes, at, paths[found], reference, link_count)
+        }
+    }
+
     path = paths[choice]
+    proof an_exchange_is_one_more_probe(groups, probes, at, path, link_count)
+    proof a_lost_pair_would_add_a_row(with_reference, probes, at, path, reference, link_count)
     worth = groups.worth_of(path)
     rank = (worth.rows, worth.pairs, aim.worth_of_a_hop * path.links.size)
     if rank <= best_rank or (aim.must_add_a_row and worth.rows == own.rows) { continue }

@@ -2,7 +2,7 @@
 import ./diagnosis {
   can_replace, keeps_apart, outcome_count, outcomes_grow, suspect_table, tells_more_apart,
 }
-import ./exchanging { leaves_no_better_exchange, with_more_rows }
+import ./exchanging { keeps_the_rules, leaves_no_better_exchange, with_more_rows }
 import ./network { Network }
 import ./old_planner { OldPlan }
 import ./probes { Probe, hop_count, routes_repeat_no_link, within_allowances }
@@ -52,7 +52,10 @@ pub fn select(network: Network, old_plan: OldPlan) -> List<Probe> {
   // the search to spend the allowances on worse paths.
   turned = refine_by_turning(best, old_plan.paths, network)
   proof outcomes_grow(turned, best, link_count)
-  refine_by_exchanging(turned, old_plan.paths, old_plan.selection, network)
+  chosen = refine_by_exchanging(turned, old_plan.paths, old_plan.selection, network)
+  proof outcomes_grow(turned, old_plan.selection, link_count)
+  proof outcomes_grow(chosen, old_plan.selection, link_count)
+  chosen
 }
 
 // Pruning frees allowance, which may pay for another split, so the two take turns until nothing
@@ -128,13 +131,31 @@ fn refine_by_exchanging(
   reference: [Probe],
   network: Network,
 ) -> List<Probe> {
+  proved require keeps_the_rules(start, reference, network), is_pruned(start, network.links.size)
+  proved require leaves_no_affordable_split(start, paths, network.allowances, network.links.size)
   proved require every path in paths { path.is_possible_in(network) }
+  claim terminates
+  claim keeps_the_rules(result, reference, network)
+  claim is_pruned(result, network.links.size)
+  claim leaves_no_affordable_split(result, paths, network.allowances, network.links.size)
+  claim leaves_no_better_exchange(result, paths, reference, network.links.size)
+  claim result == start
+    or outcome_count(result, network.links.size) > outcome_count(start, network.links.size)
 
+  link_count = network.links.size
   var probes = copy start
   while with_more_rows(probes, paths, reference, network) is some(better) {
-    probes = better
-    prune(edit probes, network.links.size)
-    probes = refine_by_turning(probes, paths, network)
+    decreases link_count + 1 - outcome_count(probes, link_count)
+    invariant keeps_the_rules(probes, reference, network) and is_pruned(probes, link_count)
+    invariant leaves_no_affordable_split(probes, paths, network.allowances, link_count)
+    invariant probes == start
+      or outcome_count(probes, link_count) > outcome_count(start, link_count)
+
+    spec before = better
+    var pruned = better
+    prune(edit pruned, link_count)
+    probes = refine_by_turning(pruned, paths, network)
+    proof outcomes_grow(probes, before, link_count)
   }
 
   probes

@@ -2,8 +2,8 @@
 part proofs/splitting
 
 import ./diagnosis {
-  keeps_apart, outcome_count, outcomes_grow, signature_of, suspect_table, tells_apart,
-  tells_more_apart,
+  a_new_pair_has_a_new_first, keeps_apart, new_firsts, outcome_count, outcomes_grow,
+  outcomes_grow_by_new_firsts, signature_of, suspect_table, tells_apart, tells_more_apart,
 }
 import ./network { Allowance, Network }
 import ./probes { Probe, has_no_repeats, spare_allowances, within_allowances }
@@ -107,7 +107,8 @@ pub data Worth { rows: Int, pairs: Int }
 pub fn Groups.worth_of(edit self, path: Probe) -> Worth {
   proved require path.has_distinct_links(@group_of.size)
   claim (result.pairs > 0) == cuts_a_group(path, @group_of)
-  claim @group_of == old @group_of
+  claim result.rows == @rows_with(path)
+  claim self == old self
 
   for hop, link in path.links {
     invariant every group, count in @crossed {
@@ -140,6 +141,9 @@ pub fn Groups.worth_of(edit self, path: Probe) -> Worth {
       misses_a_member(path, @group_of, @group_of[path.links[done]])
     }
 
+    invariant rows == @sizes.size + cut_count(path, hop, @group_of, @sizes.size)
+
+    proof one_more_hop(path, hop, @group_of, @sizes.size)
     group = @group_of[link]
     split_here = @crossed[group] * (@sizes[group] - @crossed[group])
     pairs += split_here
@@ -190,6 +194,10 @@ fn best_path(paths: [Probe], take groups: Groups, spare: [Int]) -> Size? {
 // Some station with an allowance, spent or not, has a path that would tell more failures apart.
 pub fn can_be_split(probes: [Probe], paths: [Probe], network: Network) -> Bool {
   proved require every path in paths { path.is_possible_in(network) }
+  claim terminates
+  claim result == any path in paths {
+    network.allowances[path.sender] > 0 and splits(path, probes, network.links.size)
+  }
 
   allowances = network.allowances.map(allowance => Int(allowance))
   best_path(paths, Groups(probes, network.links.size), allowances) is not none

@@ -14,32 +14,66 @@ spec fn first_look_alike(probes: [Probe], failure: Int) -> Int {
   first_look_alike(probes, earlier)
 }
 
+// The failures that are the first of their kind to `probes`, but not to `reference`.
+pub spec fn new_firsts(probes: [Probe], reference: [Probe], link_count: Size) -> [Int] {
+  claim result.all_distinct(failure => failure)
+  claim every failure in result {
+    0 <= failure <= link_count
+      and is_first_of_its_kind(probes, failure)
+      and not is_first_of_its_kind(reference, failure)
+  }
+
+  range_list(0, link_count + 1).filter(
+    failure => is_first_of_its_kind(probes, failure)
+      and not is_first_of_its_kind(reference, failure)
+  )
+}
+
+pub proof fn outcomes_grow_by_new_firsts(probes: [Probe], reference: [Probe], link_count: Size) {
+  require keeps_apart(probes, reference, link_count)
+  claim outcome_count(probes, link_count)
+    == outcome_count(reference, link_count) + new_firsts(probes, reference, link_count).size
+
+  prove every failure in range_list(0, link_count + 1) {
+    if is_first_of_its_kind(reference, failure) { is_first_of_its_kind(probes, failure) }
+  }
+}
+
+pub proof fn a_new_pair_has_a_new_first(
+  probes: [Probe],
+  reference: [Probe],
+  a: Int,
+  b: Int,
+  link_count: Size,
+) {
+  require keeps_apart(probes, reference, link_count), 0 <= a <= link_count, 0 <= b <= link_count
+  require tells_apart(probes, a, b), not tells_apart(reference, a, b)
+  claim any first in new_firsts(probes, reference, link_count) {
+    not tells_apart(reference, first, a)
+  }
+
+  low = min(first_look_alike(probes, a), first_look_alike(probes, b))
+  high = max(first_look_alike(probes, a), first_look_alike(probes, b))
+  prove low < high and not tells_apart(reference, low, high)
+  prove range_list(0, link_count + 1)[high] == high
+  prove new_firsts(probes, reference, link_count).has(high)
+}
+
 pub proof fn outcomes_grow(probes: [Probe], reference: [Probe], link_count: Size) {
   require keeps_apart(probes, reference, link_count)
   claim outcome_count(probes, link_count) >= outcome_count(reference, link_count)
   claim (outcome_count(probes, link_count) > outcome_count(reference, link_count))
     == tells_more_apart(probes, reference, link_count)
 
-  failures = range_list(0, link_count + 1)
-  gained = failures.count(
-    failure => is_first_of_its_kind(probes, failure)
-      and not is_first_of_its_kind(reference, failure)
-  )
-  prove every failure in failures {
-    if is_first_of_its_kind(reference, failure) { is_first_of_its_kind(probes, failure) }
-  }
-
-  prove outcome_count(probes, link_count) == outcome_count(reference, link_count) + gained
+  outcomes_grow_by_new_firsts(probes, reference, link_count)
   prove every a in 0..=link_count {
     every b in 0..=link_count {
-      if tells_apart(probes, a, b) and not tells_apart(reference, a, b) { gained > 0 }
+      if tells_apart(probes, a, b) and not tells_apart(reference, a, b) {
+        new_firsts(probes, reference, link_count).size > 0
+      }
     }
   } by {
-    low = min(first_look_alike(probes, a), first_look_alike(probes, b))
-    high = max(first_look_alike(probes, a), first_look_alike(probes, b))
-    prove low < high and not tells_apart(reference, low, high)
-    prove is_first_of_its_kind(probes, failures[high])
-      and not is_first_of_its_kind(reference, failures[high])
+    a_new_pair_has_a_new_first(probes, reference, a, b, link_count)
   }
 }
 

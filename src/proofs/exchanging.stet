@@ -1,0 +1,65 @@
+// Why two counts of rows show whether an exchange gains a row, and whether it loses a pair.
+part of exchanging
+
+proof fn an_exchange_is_one_more_probe(
+  groups: Groups,
+  probes: [Probe],
+  at: Int,
+  path: Probe,
+  link_count: Size,
+) {
+  require 0 <= at < probes.size, groups.describes(probes[..at] + probes[at + 1..], link_count)
+  claim groups.rows_with(path) == outcome_count(probes.with_item_at(at, path), link_count)
+
+  others = probes[..at] + probes[at + 1..]
+  a_cut_adds_one_row(groups, others, path, link_count)
+  what_an_exchange_tells_apart(probes, at, path)
+  outcomes_grow(others + [path], probes.with_item_at(at, path), link_count)
+}
+
+proof fn what_an_exchange_tells_apart(probes: [Probe], at: Int, path: Probe) {
+  require 0 <= at < probes.size
+  claim every a: Int {
+    every b: Int {
+      tells_apart(probes.with_item_at(at, path), a, b)
+        == (tells_apart(probes[..at] + probes[at + 1..], a, b)
+          or path.crosses(a) != path.crosses(b))
+    }
+  }
+}
+
+proof fn a_lost_pair_would_add_a_row(
+  with_reference: Groups,
+  probes: [Probe],
+  at: Int,
+  path: Probe,
+  reference: [Probe],
+  link_count: Size,
+) {
+  require 0 <= at < probes.size
+  require with_reference.describes(probes[..at] + probes[at + 1..] + reference, link_count)
+
+  spec exchanged = probes.with_item_at(at, path)
+  claim keeps_apart(exchanged, reference, link_count)
+    == (with_reference.rows_with(path) == outcome_count(exchanged, link_count))
+
+  others = probes[..at] + probes[at + 1..]
+  a_cut_adds_one_row(with_reference, others + reference, path, link_count)
+  what_an_exchange_tells_apart(probes, at, path)
+  prove every a: Int {
+    every b: Int {
+      tells_apart(others + reference + [path], a, b)
+        == (tells_apart(exchanged, a, b) or tells_apart(reference, a, b))
+    }
+  }
+
+  outcomes_grow(others + reference + [path], exchanged, link_count)
+}
+
+proof fn only_a_split_adds_a_row(probes: [Probe], at: Int, path: Probe, link_count: Size) {
+  require 0 <= at < probes.size, not splits(path, probes, link_count)
+  claim outcome_count(probes.with_item_at(at, path), link_count)
+    <= outcome_count(probes, link_count)
+
+  outcomes_grow(probes, probes.with_item_at(at, path), link_count)
+}
