@@ -80,7 +80,6 @@ pub fn with_more_rows(
         }
       }
     } by {
-      prove network.allowances[probe.sender] > 0
       only_a_split_adds_a_row(probes, at, path, network.links.size)
     }
 
@@ -91,7 +90,7 @@ pub fn with_more_rows(
   if exchanged != probes { return exchanged }
 
   // A link that only one probe crosses ties that probe down, so often no single exchange gains
-  // anything. Longer probes overlap, which sets each other free to cross new links. Afterward, the
+  // anything. Longer probes overlap, which frees them to cross new links. Afterward, the
   // hops that proved useless are given back.
   longer = exchange_each(probes, :lengthen, paths, reference, network)
   shorter = exchange_each(longer, :shorten, paths, reference, network)
@@ -139,7 +138,6 @@ fn exchange_each(
         })
     }
 
-    proof routes_repeat_no_link(probes[at], network)
     choices = own_paths[probes[at].sender]
     choice = best_exchange(probes, at, aim, choices, paths, reference, link_count) else continue
     probes[at] = paths[choice]
@@ -194,31 +192,19 @@ fn best_exchange(
   others = probes[..at] + probes[at + 1..]
   var groups = Groups(others, link_count)
   var with_reference = Groups(others + reference, link_count)
-  spec first_groups = groups
-  spec first_with_reference = with_reference
   own = groups.worth_of(probes[at])
   prove own.rows == outcome_count(probes, link_count) by {
     an_exchange_is_one_more_probe(groups, probes, at, probes[at], link_count)
-    prove probes.with_item_at(at, probes[at]) == probes
   }
 
   var best: Size? = none
   var best_rank = (own.rows, own.pairs, aim.worth_of_a_hop * probes[at].links.size)
   for turn, choice in choices {
-    invariant groups == first_groups and with_reference == first_with_reference
     invariant best_rank.0 >= own.rows
     invariant if best is none {
       best_rank.0 == own.rows and every done in choices[..turn] {
         not is_better_exchange(probes, at, paths[done], reference, link_count)
       }
-    }
-
-    invariant if best is some(found) {
-      choices.has(found)
-        and keeps_apart(probes.with_item_at(at, paths[found]), reference, link_count)
-        and if aim.must_add_a_row {
-          is_better_exchange(probes, at, paths[found], reference, link_count)
-        }
     }
 
     path = paths[choice]

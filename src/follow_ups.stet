@@ -98,7 +98,6 @@ fn choose(
   var chosen = List<Probe>(), covered = Set<Size>()
   for turn, suspect in suspects {
     invariant every link in 0..states.size { covered.has(link) == is_crossed_by_any(chosen, link) }
-    invariant every probe in chosen { is_worth_sending(probe, paths, sure_to_fail) }
 
     invariant every done in suspects[..turn] {
       is_crossed_by_any(chosen, done) or every at, path in paths {

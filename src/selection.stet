@@ -146,10 +146,6 @@ fn refine_by_exchanging(
   var probes = copy start
   while with_more_rows(probes, paths, reference, network) is some(better) {
     decreases link_count + 1 - outcome_count(probes, link_count)
-    invariant keeps_the_rules(probes, reference, network) and is_pruned(probes, link_count)
-    invariant leaves_no_affordable_split(probes, paths, network.allowances, link_count)
-    invariant probes == start
-      or outcome_count(probes, link_count) > outcome_count(start, link_count)
 
     spec before = better
     var pruned = better

@@ -33,10 +33,6 @@ pub proof fn outcomes_grow_by_new_firsts(probes: [Probe], reference: [Probe], li
   require keeps_apart(probes, reference, link_count)
   claim outcome_count(probes, link_count)
     == outcome_count(reference, link_count) + new_firsts(probes, reference, link_count).size
-
-  prove every failure in range_list(0, link_count + 1) {
-    if is_first_of_its_kind(reference, failure) { is_first_of_its_kind(probes, failure) }
-  }
 }
 
 pub proof fn a_new_pair_has_a_new_first(

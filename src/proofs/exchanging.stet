@@ -11,21 +11,7 @@ proof fn an_exchange_is_one_more_probe(
   require 0 <= at < probes.size, groups.describes(probes[..at] + probes[at + 1..], link_count)
   claim groups.rows_with(path) == outcome_count(probes.with_item_at(at, path), link_count)
 
-  others = probes[..at] + probes[at + 1..]
-  a_cut_adds_one_row(groups, others, path, link_count)
-  what_an_exchange_tells_apart(probes, at, path)
-  outcomes_grow(others + [path], probes.with_item_at(at, path), link_count)
-}
-
-proof fn what_an_exchange_tells_apart(probes: [Probe], at: Int, path: Probe) {
-  require 0 <= at < probes.size
-  claim every a: Int {
-    every b: Int {
-      tells_apart(probes.with_item_at(at, path), a, b)
-        == (tells_apart(probes[..at] + probes[at + 1..], a, b)
-          or path.crosses(a) != path.crosses(b))
-    }
-  }
+  a_cut_adds_one_row(groups, probes[..at] + probes[at + 1..], path, link_count)
 }
 
 proof fn a_lost_pair_would_add_a_row(
@@ -45,7 +31,6 @@ proof fn a_lost_pair_would_add_a_row(
 
   others = probes[..at] + probes[at + 1..]
   a_cut_adds_one_row(with_reference, others + reference, path, link_count)
-  what_an_exchange_tells_apart(probes, at, path)
   prove every a: Int {
     every b: Int {
       tells_apart(others + reference + [path], a, b)
