@@ -3,15 +3,9 @@
 
 import itertools
 import random
-import time
 
 from nights import line_of, possible_paths, save
-from read_back import probe_paths, read_probes, run
-
-
-def timed_run(*arguments):
-    start = time.monotonic()
-    return run(*arguments), time.monotonic() - start
+from read_back import probe_paths, read_probes, timed_run
 
 
 def diagnose_in_time(network, sheet):

@@ -1,4 +1,4 @@
-"""Runs the built program on a network, and checks its report against rules 1 to 8 and 18 in NOTES.md.
+"""Runs the built program on a network, and checks its report by rules 1 to 8 and 18 in NOTES.md.
 
 `allowances` maps each station's name to its allowance, and `links` each link's name to its ends.
 """
@@ -9,6 +9,7 @@ import pathlib
 import re
 import subprocess
 import sys
+import time
 from collections import Counter, defaultdict
 
 sys.path.insert(0, str(pathlib.Path(__file__).resolve().parent.parent / "legacy"))
@@ -32,6 +33,11 @@ def run(allowances, links, max_hops, *options, stderr=None):
     return subprocess.check_output(
         command, input=json.dumps(network), stderr=stderr, encoding="utf-8"
     )
+
+
+def timed_run(*arguments):
+    start = time.monotonic()
+    return run(*arguments), time.monotonic() - start
 
 
 def fields(pattern, line):
@@ -121,7 +127,7 @@ def better_exchanges(probes, paths, table, old_key_of):
         merged_key_of = row_keys(merged)
         for crossed in splitting[probe.sender]:
             cut = {merged_key_of[name] for name in crossed}
-            halves = [half for key in cut for half in (merged[key] & crossed, merged[key] - crossed)]
+            halves = [merged[key] & crossed for key in cut] + [merged[key] - crossed for key in cut]
             if len(merged) - len(cut) + sum(map(bool, halves)) > len(table):
                 rows = halves + [row for key, row in merged.items() if key not in cut]
                 if all(len({old_key_of[name] for name in row}) <= 1 for row in rows):
