@@ -48,8 +48,8 @@ None.
   number of hops.
 - Fewer ambiguous links matter more than fewer probes. Where the old selection spent its allowances
   badly, the new one may cost more, within rule 7.
-- Stations and routers share one set of names, and links have another. A name can't be blank or
-  have control characters, even ones that rule 9 would drop.
+- Stations and routers share one set of names, and links have another. A name can't have control
+  characters, even ones that rule 9 would drop.
 - A link's `from` and `to` find their places by rule 9, so two spellings of one place are the same
   end. The report prints each name as it's written where its station or link is declared.
 - Two links may join the same places, but a link can't join a place to itself.
@@ -57,6 +57,10 @@ None.
 - Of two safe selections, the one with more rows in its table wins, then the one with fewer probes,
   and then the one with fewer hops. Probes are turned round only in the winner, and only if that
   adds rows, so turning never costs a table a row.
+- Probes are exchanged last, and only if the table ends up with more rows. Rows come before watched
+  links, so an exchange may give up a link or a pair that the old selection didn't have.
+- Exchanging costs planning no noticeable time where allowances are ample. Where they're tight, a
+  mesh of 1,000 links still takes seconds.
 - The same file always gives the same report. Probes are numbered by sender and then by receiver, in
   the order of the file's stations, before an excused station's are turned round.
 - A name with a comma, a colon, a double quote or any kind of space, such as a no-break one, is

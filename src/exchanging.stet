@@ -90,8 +90,8 @@ pub fn with_more_rows(
   if exchanged != probes { return exchanged }
 
   // A link that only one probe crosses ties that probe down, so often no single exchange gains
-  // anything. Longer probes overlap, which frees them to cross new links. Afterward, the
-  // hops that proved useless are given back.
+  // anything. Longer probes overlap, which frees them to cross new links. Afterward, the hops that
+  // proved useless are given back.
   longer = exchange_each(probes, :lengthen, paths, reference, network)
   shorter = exchange_each(longer, :shorten, paths, reference, network)
   rows = suspect_table(probes, network.links.size).size

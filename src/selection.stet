@@ -1,4 +1,4 @@
-// The new selection stage: repeated splitting, followed by pruning.
+// The new selection stage: repeated splitting and pruning, and then turning and exchanging.
 import ./diagnosis {
   can_replace, keeps_apart, outcome_count, outcomes_grow, suspect_table, tells_more_apart,
 }

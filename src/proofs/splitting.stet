@@ -1,4 +1,4 @@
-// Why counting a path's links in each group shows whether it splits one.
+// Why counting a path's links in each group shows which ones it splits, and the rows that it adds.
 part of splitting
 
 // There's a group for each row, and two failures share one exactly when no probe tells them apart.
