@@ -1,4 +1,4 @@
-"""Excuses stations from a plan, and checks the output against a slow model and rules 3, 13 and 14.
+"""Excuses stations from a plan, and checks the output against a slow model and rules 2, 4 and 11.
 
 A network is the arguments of read_back.run.
 """
@@ -37,7 +37,7 @@ def check_excuses(network, stations):
     for station in stations:
         expected = [turned_round(probe) if probe.sender == station else probe for probe in planned]
 
-        # Rule 3.
+        # Rule 2.
         sent = Counter(probe.sender for probe in expected)
         if any(count > network[0][sender] for sender, count in sent.items()):
             check_refusal(network, station)
@@ -51,7 +51,7 @@ def check_excuses(network, stations):
         assert sheet == [line_of(probe, "pending") for probe in expected], (station, sheet)
         outcomes.add("unchanged" if probes == planned else "turned")
 
-        # Rules 5, 13 and 14.
+        # Rules 4 and 11.
         for probe in probes:
             check_route(probe, *network)
         assert all(probe.sender != station for probe in probes)

@@ -1,4 +1,4 @@
-"""Plays nights on a network, and checks each diagnosis against a slow model and rules 10 to 12.
+"""Plays nights on a network, and checks each diagnosis by a slow model and rules 2, 3, 10 and 11.
 
 A network is the arguments of read_back.run, and a sheet is a list of its lines' objects.
 """
@@ -97,11 +97,11 @@ def check_diagnosis(network, sheet, excused=None):
     pending = read_sheet(run(*network, "--sheet", *options))
     assert pending == [line_of(path, "pending") for path in follow_ups], (sheet, pending)
 
-    # Rule 11.
+    # Rule 2.
     sent = Counter(line["sender"] for line in sheet + pending)
     assert all(sent[line["sender"]] <= network[0][line["sender"]] for line in pending)
 
-    # Rule 13.
+    # Rule 11.
     assert all(line["sender"] != excused for line in pending)
     return lines, up, down, follow_ups
 
@@ -124,7 +124,7 @@ def check_night(network, rng, broken_count):
         # Rule 10.
         assert down <= broken and not up & broken, (sheet, broken)
 
-        # Rule 12.
+        # Rule 3.
         if round_number == 0:
             table = dict(line.split(" -> ", 1) for line in table_lines)
             failed = [str(at) for at, line in enumerate(sheet, 1) if line["result"] == "failed"]

@@ -1,4 +1,4 @@
-"""Runs the built program on a network, and checks its report by rules 1 to 8 and 18 in NOTES.md.
+"""Runs the built program on a network, and checks its report by rules 1 to 8 in NOTES.md.
 
 `allowances` maps each station's name to its allowance, and `links` each link's name to its ends.
 """
@@ -147,34 +147,34 @@ def check(allowances, links, max_hops):
     old_routes = [[link_names[link] for link in paths[at].links] for at in selected]
     old_table = table_of(old_routes, links)
 
-    # Rules 1 and 2: the failures that share a row shared one before.
+    # Rule 1: the failures that share a row shared one before.
     old_key_of = row_keys(old_table)
     assert all(len({old_key_of[name] for name in row}) == 1 for row in table.values())
 
-    # Rules 3, 4 and 5.
+    # Rules 2, 3 and 4.
     sent = Counter(probe.sender for probe in probes)
     assert all(count <= allowances[sender] for sender, count in sent.items())
     assert table == table_of(routes, links)
     for probe in probes:
         check_route(probe, allowances, links, max_hops)
 
-    # Rule 6: for each probe, there are two rows that differ only by its number.
+    # Rule 5: for each probe, there are two rows that differ only by its number.
     needed = {
         key[at] for key in table for at in range(len(key)) if key[:at] + key[at + 1 :] in table
     }
     assert len(needed) == len(probes)
 
-    # Rule 7.
+    # Rule 6.
     assert len(routes) <= len(old_routes) or len(table) > len(old_table)
 
-    # Rule 8: a path that's still affordable crosses all of a row's failures, or none of them.
+    # Rule 7: a path that's still affordable crosses all of a row's failures, or none of them.
     key_of, able = row_keys(table), stations_that_can_afford_another(probes, allowances)
     for path in paths:
         if path.sender in able:
             crossed = {link_names[link] for link in path.links}
             assert all(table[key_of[name]] <= crossed for name in crossed), path
 
-    # Rule 18.
+    # Rule 8.
     named_paths = [(path.sender, {link_names[link] for link in path.links}) for path in paths]
     better = next(better_exchanges(probes, named_paths, table, old_key_of), None)
     assert better is None, better
