@@ -31,6 +31,27 @@ const chile_report = """
 
   """
 
+// The JSON of a network. A station is its name and its allowance, and a link is its name and its
+// ends. The names go in as they are, so they may have JSON's escapes.
+fn network_file(
+  max_hops: Int,
+  stations: [(Str, Int)],
+  routers: [Str] = [],
+  links: [(Str, Str, Str)],
+) -> Text {
+  station_list =
+    stations.map(((name, allowance)) => "\{\"name\": \"{name}\", \"allowance\": {allowance}}")
+  router_list = routers.map(name => "\"{name}\"")
+  link_list = links.map(
+    ((name, from, to)) => "\{\"name\": \"{name}\", \"from\": \"{from}\", \"to\": \"{to}\"}"
+  )
+
+  "\{\"max_hops\": {max_hops},\n"
+    + " \"stations\": [{station_list.join(", ")}],\n"
+    + (if routers.is_empty() { "" } else { " \"routers\": [{router_list.join(", ")}],\n" })
+    + " \"links\": [{link_list.join(", ")}]}"
+}
+
 fn with_tool(scene: fn()) {
   scenarios.run(main, autostart: false, files: [("chile.json", chile)], scene)
 }
@@ -102,16 +123,11 @@ fn expect_report(network: Str, report: Str) {
 }
 
 test "a probe is turned round so that its sender can watch another link" with scenarios {
-  network = """
-    \{"max_hops": 1,
-     "stations": [
-       \{"name": "Iquique", "allowance": 1},
-       \{"name": "Arica", "allowance": 1},
-       \{"name": "Calama", "allowance": 0}],
-     "links": [
-       \{"name": "pampa", "from": "Arica", "to": "Iquique"},
-       \{"name": "loa", "from": "Iquique", "to": "Calama"}]}
-    """
+  network = network_file(
+    max_hops: 1,
+    stations: [("Iquique", 1), ("Arica", 1), ("Calama", 0)],
+    links: [("pampa", "Arica", "Iquique"), ("loa", "Iquique", "Calama")],
+  )
 
   expect_report(network, """
     probe  sender   receiver  links
@@ -131,20 +147,16 @@ test "a probe is turned round so that its sender can watch another link" with sc
 }
 
 test "freeing an allowance may take a chain of turned probes" with scenarios {
-  network = """
-    \{"max_hops": 1,
-     "stations": [
-       \{"name": "Taltal", "allowance": 1},
-       \{"name": "Calama", "allowance": 1},
-       \{"name": "Iquique", "allowance": 1},
-       \{"name": "Arica", "allowance": 1},
-       \{"name": "Caldera", "allowance": 0}],
-     "links": [
-       \{"name": "pampa", "from": "Arica", "to": "Iquique"},
-       \{"name": "loa", "from": "Iquique", "to": "Calama"},
-       \{"name": "salar", "from": "Calama", "to": "Taltal"},
-       \{"name": "costa", "from": "Taltal", "to": "Caldera"}]}
-    """
+  network = network_file(
+    max_hops: 1,
+    stations: [("Taltal", 1), ("Calama", 1), ("Iquique", 1), ("Arica", 1), ("Caldera", 0)],
+    links: [
+      ("pampa", "Arica", "Iquique"),
+      ("loa", "Iquique", "Calama"),
+      ("salar", "Calama", "Taltal"),
+      ("costa", "Taltal", "Caldera"),
+    ],
+  )
 
   expect_report(network, """
     probe  sender   receiver  links
@@ -168,19 +180,17 @@ test "freeing an allowance may take a chain of turned probes" with scenarios {
 }
 
 test "a turned probe crosses its links in reverse order" with scenarios {
-  network = """
-    \{"max_hops": 2,
-     "stations": [
-       \{"name": "Talca", "allowance": 1},
-       \{"name": "Temuco", "allowance": 0},
-       \{"name": "Santiago", "allowance": 1}],
-     "routers": ["Linares", "Rancagua"],
-     "links": [
-       \{"name": "norte", "from": "Rancagua", "to": "Talca"},
-       \{"name": "maipo", "from": "Santiago", "to": "Rancagua"},
-       \{"name": "malleco", "from": "Temuco", "to": "Linares"},
-       \{"name": "sur", "from": "Talca", "to": "Linares"}]}
-    """
+  network = network_file(
+    max_hops: 2,
+    stations: [("Talca", 1), ("Temuco", 0), ("Santiago", 1)],
+    routers: ["Linares", "Rancagua"],
+    links: [
+      ("norte", "Rancagua", "Talca"),
+      ("maipo", "Santiago", "Rancagua"),
+      ("malleco", "Temuco", "Linares"),
+      ("sur", "Talca", "Linares"),
+    ],
+  )
 
   expect_report(network, """
     probe  sender    receiver  links
@@ -200,19 +210,15 @@ test "a turned probe crosses its links in reverse order" with scenarios {
 }
 
 test "allowance that no turned probe can reach stays spare" with scenarios {
-  network = """
-    \{"max_hops": 1,
-     "stations": [
-       \{"name": "Iquique", "allowance": 1},
-       \{"name": "Arica", "allowance": 0},
-       \{"name": "Calama", "allowance": 0},
-       \{"name": "Castro", "allowance": 5},
-       \{"name": "Ancud", "allowance": 0}],
-     "links": [
-       \{"name": "pampa", "from": "Arica", "to": "Iquique"},
-       \{"name": "loa", "from": "Iquique", "to": "Calama"},
-       \{"name": "isla", "from": "Castro", "to": "Ancud"}]}
-    """
+  network = network_file(
+    max_hops: 1,
+    stations: [("Iquique", 1), ("Arica", 0), ("Calama", 0), ("Castro", 5), ("Ancud", 0)],
+    links: [
+      ("pampa", "Arica", "Iquique"),
+      ("loa", "Iquique", "Calama"),
+      ("isla", "Castro", "Ancud"),
+    ],
+  )
 
   expect_report(network, """
     probe  sender   receiver  links
@@ -232,20 +238,16 @@ test "allowance that no turned probe can reach stays spare" with scenarios {
 }
 
 test "a station may be relieved of several probes" with scenarios {
-  network = """
-    \{"max_hops": 1,
-     "stations": [
-       \{"name": "Santiago", "allowance": 2},
-       \{"name": "Talca", "allowance": 1},
-       \{"name": "Ovalle", "allowance": 1},
-       \{"name": "Mendoza", "allowance": 0},
-       \{"name": "Quintero", "allowance": 0}],
-     "links": [
-       \{"name": "sur", "from": "Santiago", "to": "Talca"},
-       \{"name": "norte", "from": "Santiago", "to": "Ovalle"},
-       \{"name": "andes", "from": "Santiago", "to": "Mendoza"},
-       \{"name": "costa", "from": "Santiago", "to": "Quintero"}]}
-    """
+  network = network_file(
+    max_hops: 1,
+    stations: [("Santiago", 2), ("Talca", 1), ("Ovalle", 1), ("Mendoza", 0), ("Quintero", 0)],
+    links: [
+      ("sur", "Santiago", "Talca"),
+      ("norte", "Santiago", "Ovalle"),
+      ("andes", "Santiago", "Mendoza"),
+      ("costa", "Santiago", "Quintero"),
+    ],
+  )
 
   expect_report(network, """
     probe  sender    receiver  links
@@ -269,20 +271,11 @@ test "a station may be relieved of several probes" with scenarios {
 }
 
 test "a probe is exchanged for one that watches another link too" with scenarios {
-  network = """
-    \{"max_hops": 2,
-     "stations": [
-       \{"name": "a", "allowance": 0},
-       \{"name": "b", "allowance": 0},
-       \{"name": "c", "allowance": 1},
-       \{"name": "d", "allowance": 0},
-       \{"name": "e", "allowance": 2}],
-     "links": [
-       \{"name": "ab", "from": "a", "to": "b"},
-       \{"name": "be", "from": "b", "to": "e"},
-       \{"name": "cd", "from": "c", "to": "d"},
-       \{"name": "bc", "from": "b", "to": "c"}]}
-    """
+  network = network_file(
+    max_hops: 2,
+    stations: [("a", 0), ("b", 0), ("c", 1), ("d", 0), ("e", 2)],
+    links: [("ab", "a", "b"), ("be", "b", "e"), ("cd", "c", "d"), ("bc", "b", "c")],
+  )
 
   expect_report(network, """
     probe  sender  receiver  links
@@ -312,39 +305,31 @@ fn expect_refusal(network: Str, mistake: Str) {
 }
 
 test "two links are refused if their names differ only in how an accent is typed" with scenarios {
-  network = """
-    \{"max_hops": 1,
-     "stations": [\{"name": "Talca", "allowance": 2}, \{"name": "Linares", "allowance": 0}],
-     "links": [
-       \{"name": "\u{d1}uble", "from": "Talca", "to": "Linares"},
-       \{"name": "N\u{303}uble", "from": "Talca", "to": "Linares"}]}
-    """
+  network = network_file(max_hops: 1, stations: [("Talca", 2), ("Linares", 0)], links: [
+    ("\u{d1}uble", "Talca", "Linares"),
+    ("N\u{303}uble", "Talca", "Linares"),
+  ])
 
   expect_refusal(network, "more than one link is named \"N\u{303}uble\"")
 }
 
 test "two places are refused if their names differ by an invisible character" with scenarios {
-  network = """
-    \{"max_hops": 2,
-     "stations": [\{"name": "Talca", "allowance": 1}, \{"name": "Linares", "allowance": 0}],
-     "routers": ["Tal\u{200b}ca"],
-     "links": [\{"name": "sur", "from": "Talca", "to": "Linares"}]}
-    """
+  network = network_file(
+    max_hops: 2,
+    stations: [("Talca", 1), ("Linares", 0)],
+    routers: ["Tal\u{200b}ca"],
+    links: [("sur", "Talca", "Linares")],
+  )
 
   expect_refusal(network, "more than one station or router is named \"Tal\u{200b}ca\"")
 }
 
 test "a link finds its places under any spelling, and they're printed as declared" with scenarios {
-  network = """
-    \{"max_hops": 1,
-     "stations": [
-       \{"name": "\u{d1}uble", "allowance": 2},
-       \{"name": "\u{f1}uble", "allowance": 0},
-       \{"name": "Nuble", "allowance": 0}],
-     "links": [
-       \{"name": "uno", "from": "N\u{303}uble", "to": "\u{f1}uble"},
-       \{"name": "dos", "from": "\u{d1}uble", "to": "Nuble\u{200b}"}]}
-    """
+  network = network_file(
+    max_hops: 1,
+    stations: [("\u{d1}uble", 2), ("\u{f1}uble", 0), ("Nuble", 0)],
+    links: [("uno", "N\u{303}uble", "\u{f1}uble"), ("dos", "\u{d1}uble", "Nuble\u{200b}")],
+  )
 
   expect_report(network, """
     probe  sender  receiver  links
@@ -478,16 +463,11 @@ test "with both options, only the follow-ups are printed, as pending lines" with
 }
 
 test "a sheet may respell names and exceed an allowance, but a follow-up may not" with scenarios {
-  network = """
-    \{"max_hops": 1,
-     "stations": [
-       \{"name": "Ñuble", "allowance": 1},
-       \{"name": "Talca", "allowance": 1},
-       \{"name": "Linares", "allowance": 0}],
-     "links": [
-       \{"name": "sur", "from": "Ñuble", "to": "Linares"},
-       \{"name": "ruta 5", "from": "Ñuble", "to": "Talca"}]}
-    """
+  network = network_file(
+    max_hops: 1,
+    stations: [("Ñuble", 1), ("Talca", 1), ("Linares", 0)],
+    links: [("sur", "Ñuble", "Linares"), ("ruta 5", "Ñuble", "Talca")],
+  )
 
   night = """
     \{"sender": "N\\u0303uble", "receiver": "Linares", "links": ["sur"], "result": "failed"}
@@ -618,11 +598,9 @@ test "excusing a router exits with 1, before any sheet is read" with scenarios {
 
 test "a plan is refused if a receiver can't afford its turned probe, but a diagnosis isn't"
     with scenarios {
-  network = """
-    \{"max_hops": 1,
-     "stations": [\{"name": "Talca", "allowance": 1}, \{"name": "Linares", "allowance": 0}],
-     "links": [\{"name": "sur", "from": "Talca", "to": "Linares"}]}
-    """
+  network = network_file(max_hops: 1, stations: [("Talca", 1), ("Linares", 0)], links: [
+    ("sur", "Talca", "Linares"),
+  ])
 
   with_tool(() => {
     expect run_command("{each("", "--sheet")} --excuse Tal\u{200b}ca -", input: network)
@@ -656,11 +634,7 @@ test "--sheet may be repeated, and a file may be named like --excuse" with scena
 // A line for the one link of `pair`.
 fn pair_sheet(outcome: Str) -> Text { line("a", "b", "x", outcome) }
 
-const pair = """
-  \{"max_hops": 1,
-   "stations": [\{"name": "a", "allowance": 2}, \{"name": "b", "allowance": 2}],
-   "links": [\{"name": "x", "from": "a", "to": "b"}]}
-  """
+const pair = network_file(max_hops: 1, stations: [("a", 2), ("b", 2)], links: [("x", "a", "b")])
 
 test "giving --results twice exits with 2, even for the same sheet" with scenarios {
   with_tool(() => {
@@ -738,18 +712,11 @@ test "a misspelled or extra field is blamed on its own line alone" with scenario
 
 test "in a chain, every link is a suspect once each probe to the last station fails"
     with scenarios {
-  network = """
-    \{"max_hops": 3,
-     "stations": [
-       \{"name": "s0", "allowance": 2},
-       \{"name": "s1", "allowance": 2},
-       \{"name": "s2", "allowance": 2},
-       \{"name": "s3", "allowance": 2}],
-     "links": [
-       \{"name": "l0", "from": "s0", "to": "s1"},
-       \{"name": "l1", "from": "s1", "to": "s2"},
-       \{"name": "l2", "from": "s2", "to": "s3"}]}
-    """
+  network = network_file(
+    max_hops: 3,
+    stations: [("s0", 2), ("s1", 2), ("s2", 2), ("s3", 2)],
+    links: [("l0", "s0", "s1"), ("l1", "s1", "s2"), ("l2", "s2", "s3")],
+  )
 
   night = line("s0", "s3", "l0 l1 l2", "failed")
     + line("s1", "s3", "l1 l2", "failed")
