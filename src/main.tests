@@ -2,7 +2,7 @@
 import sim
 import system { FakeDisk, FakeEnv, FakeLog, FakeStdout }
 import server/scenarios { CommandResult, run_command, start_command }
-import ./command/helpers { chile, chile_report, chile_sheet }
+import ./command/helpers { chile, chile_report, chile_sheet, network_file }
 import ./old_planner { OldPlanner, PythonAnswer }
 import ./probes { Probe }
 import ./samples { probe }
@@ -56,6 +56,16 @@ test "an unreadable sheet exits with 2" with scenarios {
   with_tool(() => {
     expect run_command("--results x chile.json")
       == CommandResult { exit_code: 2, stderr: "probes: \"x\": no such file or folder\n" }
+  })
+}
+
+test "the network is checked before the sheet is read" with scenarios {
+  network = network_file(max_hops: 1, stations: [("a", 1)], links: [("loop", "a", "a")])
+  with_tool(() => {
+    expect run_command("--results missing.jsonl -", input: network) == CommandResult {
+      exit_code: 1,
+      stderr: "probes: invalid network: link loop has the same place at both ends\n",
+    }
   })
 }
 

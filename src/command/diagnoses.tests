@@ -80,3 +80,31 @@ test "in a chain, every link is a suspect once each probe to the last station fa
       == CommandResult { stdout: diagnosis }
   })
 }
+
+// Paths are ruled out 64 at a time, and those of s9 are the last nine of 90.
+test "a path that's sure to fail is passed over, however late it's listed" with scenarios {
+  names: List<(Text, Text)> = List.filled_by(10, at => ("s{at}", "l{at}"))
+  network = network_file(
+    max_hops: 2,
+    stations: names.map(((station, _)) => (station[..], if station == "s9" { 5 } else { 0 })),
+    routers: ["r"],
+    links: names.map(((station, link)) => (link[..], station[..], "r")),
+  )
+
+  diagnosis = """
+    up: 0 of 10
+    suspect: l0, l9
+    unchecked: l1, l2, l3, l4, l5, l6, l7, l8
+    table: ambiguous: l0, l9
+
+    probe  sender  receiver  links
+    3      s9      s1        l9, l1
+
+    """
+
+  with_tool(() => {
+    write_file("night.jsonl", line("s9", "s0", "l9 l0", "failed").repeat(2))
+    expect run_command("--results night.jsonl -", input: network)
+      == CommandResult { stdout: diagnosis }
+  })
+}

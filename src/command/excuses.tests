@@ -78,6 +78,33 @@ test "an excused station gets no follow-up, though the sheet may have its probes
   })
 }
 
+test "an excused station's pending probe holds back a follow-up" with scenarios {
+  network = network_file(max_hops: 1, stations: [("a", 3), ("b", 3), ("c", 3)], links: [
+    ("ab", "a", "b"),
+    ("bc", "b", "c"),
+  ])
+
+  night = line("a", "b", "ab", "failed")
+    + line("b", "c", "bc", "failed")
+    + line("b", "a", "ab", "pending")
+
+  diagnosis = """
+    up: 0 of 2
+    suspect: ab, bc
+    table: no row
+
+    probe  sender  receiver  links
+    4      c       b         bc
+
+    """
+
+  with_tool(() => {
+    write_file("night.jsonl", night)
+    expect run_command("--results night.jsonl --excuse=b -", input: network)
+      == CommandResult { stdout: diagnosis }
+  })
+}
+
 test "excusing a router exits with 1, before any sheet is read" with scenarios {
   with_tool(() => {
     expect run_command("{each("", "--sheet", "--results x")} --excuse 'La Serena' -", input: chile)

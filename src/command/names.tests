@@ -56,6 +56,27 @@ test "a link finds its places under any spelling, and they're printed as declare
     """)
 }
 
+test "a name is quoted if it could be misread" with scenarios {
+  network = network_file(max_hops: 1, stations: [("Punta Arenas", 1), ("Porvenir", 0)], links: [
+    ("no failure", "Porvenir", "Punta Arenas"),
+    ("ruta:9", "Punta Arenas", "Porvenir"),
+  ])
+
+  expect_report(network, """
+    probe  sender          receiver  links
+    1      "Punta Arenas"  Porvenir  "no failure"
+
+    failed probes -> suspect links
+    none -> ambiguous: "ruta:9", no failure
+    1 -> "no failure"
+
+    cost  probes  hops  links pinpointed
+    old   1       1     1 of 2
+    new   1       1     1 of 2
+
+    """)
+}
+
 test "a sheet may respell names and exceed an allowance, but a follow-up may not" with scenarios {
   network = network_file(
     max_hops: 1,

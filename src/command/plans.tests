@@ -1,6 +1,20 @@
-// The reports of networks whose allowances are tight, where probes are turned round or exchanged.
+// Which probes are chosen, mostly where allowances are so tight that some are turned or exchanged.
 import server/scenarios
 import ./helpers { expect_report, network_file }
+
+test "a network with nothing in it has no probes, and only the row for no failure" with scenarios {
+  expect_report(network_file(max_hops: 1, stations: [], links: []), """
+    probe  sender  receiver  links
+
+    failed probes -> suspect links
+    none -> no failure
+
+    cost  probes  hops  links pinpointed
+    old   0       0     0 of 0
+    new   0       0     0 of 0
+
+    """)
+}
 
 test "a probe is turned round so that its sender can watch another link" with scenarios {
   network = network_file(
@@ -173,6 +187,57 @@ test "a probe is exchanged for one that watches another link too" with scenarios
     cost  probes  hops  links pinpointed
     old   3       4     3 of 4
     new   3       5     4 of 4
+
+    """)
+}
+
+test "two probes that overlap pinpoint a chain of three links" with scenarios {
+  network = network_file(max_hops: 2, stations: [("a", 1), ("b", 1), ("c", 0), ("d", 0)], links: [
+    ("ab", "a", "b"),
+    ("bc", "b", "c"),
+    ("cd", "c", "d"),
+  ])
+
+  expect_report(network, """
+    probe  sender  receiver  links
+    1      a       c         ab, bc
+    2      b       d         bc, cd
+
+    failed probes -> suspect links
+    none -> no failure
+    1 -> ab
+    1, 2 -> bc
+    2 -> cd
+
+    cost  probes  hops  links pinpointed
+    old   2       2     2 of 3
+    new   2       4     3 of 3
+
+    """)
+}
+
+// README.md gives this as an example of what the search can miss.
+test "a link stays unwatched if two probes would have to change at once" with scenarios {
+  network = network_file(
+    max_hops: 3,
+    stations: [("a", 1), ("b", 0), ("c", 0), ("d", 1)],
+    routers: ["r"],
+    links: [("ar", "a", "r"), ("rb", "r", "b"), ("bc", "b", "c"), ("cd", "c", "d")],
+  )
+
+  expect_report(network, """
+    probe  sender  receiver  links
+    1      a       b         ar, rb
+    2      d       c         cd
+
+    failed probes -> suspect links
+    none -> ambiguous: bc, no failure
+    1 -> ambiguous: ar, rb
+    2 -> cd
+
+    cost  probes  hops  links pinpointed
+    old   2       3     1 of 4
+    new   2       3     1 of 4
 
     """)
 }

@@ -1,7 +1,7 @@
-// The sheets that are printed, and those that are refused.
+// The sheets that are printed, and which ones are read or refused.
 import server/scenarios { CommandResult, run_command, write_file }
 import ../main { with_tool }
-import ./helpers { chile, chile_sheet, line, pair, pair_sheet }
+import ./helpers { chile, chile_sheet, line, network_file, pair, pair_sheet }
 
 test "the sheet has the report's probes, in the same order" with scenarios {
   with_tool(() => {
@@ -20,6 +20,23 @@ test "with both options, only the follow-ups are printed, as pending lines" with
       }
 
     expect run_command(command, input: chile_sheet("ok", "ok", "ok", "ok")) == CommandResult {}
+  })
+}
+
+test "a sheet may be saved as on Windows, and a line that's there twice counts twice"
+    with scenarios {
+  network = network_file(
+    max_hops: 2,
+    stations: [("a", 2), ("b", 2), ("c", 2)],
+    routers: ["r"],
+    links: [("la", "a", "r"), ("lb", "b", "r"), ("lc", "c", "r")],
+  )
+
+  night = line("a", "c", "la lc", "ok") + line("b", "a", "lb la", "failed").repeat(2)
+  with_tool(() => {
+    write_file("net.json", network)
+    expect run_command("--results - net.json", input: "\u{feff}" + night.replace("\n", "\r\n\r\n"))
+      == CommandResult { stdout: "up: 2 of 3\ndown: lb\ntable: lb\n" }
   })
 }
 
