@@ -2,7 +2,6 @@
 """However and whenever Python dies during its work, the command exits with 4 and prints no plan."""
 
 import itertools
-import json
 import os
 import pathlib
 import resource
@@ -10,14 +9,16 @@ import signal
 import subprocess
 import time
 
+from support.networks import Network
+
 # A full mesh of nine stations has a million paths. Python's memory grows to about 500 MB as it
 # lists and converts them, so that shows how far it has got, on a fast machine or a slow one.
 STATIONS = "abcdefghi"
-MESH = {
-    "max_hops": len(STATIONS),
-    "stations": [{"name": name, "allowance": 1} for name in STATIONS],
-    "links": [{"name": a + b, "from": a, "to": b} for a, b in itertools.combinations(STATIONS, 2)],
-}
+MESH = Network(
+    allowances={name: 1 for name in STATIONS},
+    links={a + b: (a, b) for a, b in itertools.combinations(STATIONS, 2)},
+    max_hops=len(STATIONS),
+)
 
 
 def descendants(pid):
@@ -46,7 +47,7 @@ def wait_for_python(command, megabytes):
 
 
 resource.setrlimit(resource.RLIMIT_CORE, (0, 0))
-pathlib.Path("mesh.json").write_text(json.dumps(MESH))
+pathlib.Path("mesh.json").write_text(MESH.to_json())
 for death, megabytes in itertools.product([signal.SIGKILL, signal.SIGSEGV], [40, 150, 300]):
     with subprocess.Popen(
         [os.environ["PROGRAM"], "mesh.json"], stdout=subprocess.PIPE, stderr=subprocess.PIPE

@@ -4,43 +4,44 @@
 import random
 
 from excuses import check_excuses
-from meshes import every_other_place, mesh
 from nights import check_night, line_of, possible_paths, read_sheet, save
-from read_back import check, timed_run
+from read_back import check
+from support.networks import Network, every_other_place, mesh
+from support.program import timed_run
 
-old_count, new_count = check(every_other_place(600, 3), mesh(600, 1000), max_hops=6)
+old_count, new_count = check(Network(every_other_place(600, 3), mesh(600, 1000), max_hops=6))
 assert new_count < old_count / 2, (old_count, new_count)
 
 chain = {f"link{at}": (f"place{at}", f"place{at + 1}") for at in range(2000)}
-assert check({"place0": 5, "place2000": 5}, chain, max_hops=2**63 - 1) == (1, 1)
+assert check(Network({"place0": 5, "place2000": 5}, chain, max_hops=2**63 - 1)) == (1, 1)
 
 # The last link can only be watched once each of the other probes has been turned round.
 stations = {f"place{at}": int(at < 2000) for at in reversed(range(2001))}
-assert check(stations, chain, max_hops=1) == (1999, 2000)
+assert check(Network(stations, chain, max_hops=1)) == (1999, 2000)
 
 # One station sends every probe, so Python has to be given all of a huge allowance.
 parallel = {f"link{at}": ("place0", "place1") for at in range(200)}
-assert check({"place0": 0, "place1": 2**63 - 1}, parallel, max_hops=1) == (200, 200)
+assert check(Network({"place0": 0, "place1": 2**63 - 1}, parallel, max_hops=1)) == (200, 200)
 
 for seed in range(12):
-    network = every_other_place(60, 2 + seed % 4), mesh(60, 100, seed), 4
+    network = Network(every_other_place(60, 2 + seed % 4), mesh(60, 100, seed), max_hops=4)
     check_night(network, random.Random(seed), broken_count=seed)
 
-network = every_other_place(60, 2), mesh(60, 100), 4
-assert check_excuses(network, network[0]) >= {"turned", "refused"}
+network = Network(every_other_place(60, 2), mesh(60, 100), max_hops=4)
+assert check_excuses(network, network.allowances) >= {"turned", "refused"}
 
 # All 200 probes move to the other station, if it can afford the last one too.
 for allowance, outcome in (200, "turned"), (199, "refused"):
-    network = {"place0": 2**63 - 1, "place1": allowance}, parallel, 1
+    network = Network({"place0": 2**63 - 1, "place1": allowance}, parallel, max_hops=1)
     assert check_excuses(network, ["place0"]) == {outcome}
 
 # A diagnosis takes no longer than planning, even if a long sheet has nothing but failures. It
 # usually takes a quarter as long.
-network = every_other_place(600, 1000), mesh(600, 1000), 6
-planned, planning_time = timed_run(*network, "--sheet")
+network = Network(every_other_place(600, 1000), mesh(600, 1000), max_hops=6)
+planned, planning_time = timed_run(network, "--sheet")
 outage = [line | {"result": "failed"} for line in read_sheet(planned)]
-long_paths = [line_of(path, "failed") for path in possible_paths(*network)[-30_000:]]
+long_paths = [line_of(path, "failed") for path in possible_paths(network)[-30_000:]]
 for sheet in outage, outage * 100, long_paths:
-    diagnosis, diagnosis_time = timed_run(*network, "--results", save(sheet))
+    diagnosis, diagnosis_time = timed_run(network, "--results", save(sheet))
     assert diagnosis.startswith("up: 0 of 1000\n") and "\n\nprobe " in diagnosis
     assert diagnosis_time <= planning_time, (len(sheet), diagnosis_time, planning_time)

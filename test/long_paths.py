@@ -5,15 +5,17 @@ import itertools
 import random
 
 from nights import line_of, possible_paths, save
-from read_back import probe_paths, read_probes, timed_run
+from read_back import probe_paths, read_probes
+from support.networks import Network
+from support.program import timed_run
 
 
 def diagnose_in_time(network, sheet):
     """Returns the diagnosis. Both are timed up to three times, since the machine may be busy."""
     times = []
     for _ in range(3):
-        _, planning_time = timed_run(*network)
-        diagnosis, diagnosis_time = timed_run(*network, "--results", save(sheet))
+        _, planning_time = timed_run(network)
+        diagnosis, diagnosis_time = timed_run(network, "--results", save(sheet))
         if diagnosis_time <= 1.5 * planning_time:
             return diagnosis
         times.append((diagnosis_time, planning_time))
@@ -44,9 +46,9 @@ last_links = [("s149", "s150"), ("s149", "s0"), ("s75", "s76"), ("s50", "s150")]
 for seed, (ends, sender_share) in enumerate(itertools.product(last_links, [0, 0.1, 1])):
     rng = random.Random(seed)
     stations = {f"s{at}": rng.choice([2, 500]) * (rng.random() < sender_share) for at in range(151)}
-    network = stations, chain(149) | {"last": ends}, 150
+    network = Network(stations, chain(149) | {"last": ends}, max_hops=150)
     try:
-        diagnosis = diagnose_in_time(network, draw_sheet(possible_paths(*network), rng))
+        diagnosis = diagnose_in_time(network, draw_sheet(possible_paths(network), rng))
         assert "\nsuspect: " in diagnosis
     except Exception as error:
         error.add_note(f"The seed was {seed}")
@@ -58,6 +60,6 @@ to_last = [line_of((f"s{at}", "s300", list(links)[at:]), "failed") for at in ran
 one_hop = [probe_paths.Path(*ends, [name]) for name, ends in links.items()]
 for allowance, follow_ups in (0, []), (2, one_hop):
     stations = {f"s{at}": allowance for at in range(301)}
-    lines = diagnose_in_time((stations, links, 300), to_last).splitlines()
+    lines = diagnose_in_time(Network(stations, links, max_hops=300), to_last).splitlines()
     assert lines[:3] == ["up: 0 of 300", "suspect: " + ", ".join(links), "table: l299"]
     assert read_probes(lines[5:], first_number=301) == follow_ups

@@ -1,6 +1,6 @@
 """Plays nights on a network, and checks each diagnosis by a slow model and rules 2, 3, 10 and 11.
 
-A network is the arguments of read_back.run, and a sheet is a list of its lines' objects.
+A sheet is a list of its lines' objects.
 """
 
 import json
@@ -8,7 +8,8 @@ import pathlib
 import re
 from collections import Counter
 
-from read_back import NO_FAILURE, probe_paths, read_probes, run
+from read_back import NO_FAILURE, probe_paths, read_probes
+from support.program import run
 
 
 def line_of(probe, result):
@@ -16,7 +17,8 @@ def line_of(probe, result):
     return {"sender": sender, "receiver": receiver, "links": links, "result": result}
 
 
-def possible_paths(allowances, links, max_hops):
+def possible_paths(network):
+    allowances, links, max_hops = network
     names = list(links)
     paths = probe_paths.list_paths(list(allowances), list(links.values()), max_hops)
     return [path._replace(links=[names[link] for link in path.links]) for path in paths]
@@ -39,7 +41,7 @@ def label(name):
 
 def model(network, sheet, excused):
     """Returns the diagnosis's lines, the links that are up and down, and the follow-ups."""
-    allowances, links, _ = network
+    allowances, links = network.allowances, network.links
 
     def crossed(*results):
         return {link for line in sheet if line["result"] in results for link in line["links"]}
@@ -65,7 +67,7 @@ def model(network, sheet, excused):
     lines += [f"{title}: {', '.join(items)}" for title, items in lists.items() if items]
     lines.append("table: " + "ambiguous: " * (len(row) > 1) + (", ".join(row) or "no row"))
 
-    paths, follow_ups = possible_paths(*network), []
+    paths, follow_ups = possible_paths(network), []
     for suspect in suspects:
         if suspect in crossed("pending") or any(suspect in path.links for path in follow_ups):
             continue
@@ -87,19 +89,19 @@ def check_diagnosis(network, sheet, excused=None):
     """Returns the diagnosis's lines, the links that are up and down, and the follow-ups."""
     lines, up, down, follow_ups = model(network, sheet, excused)
     options = ["--results", save(sheet)] + ([] if excused is None else [f"--excuse={excused}"])
-    diagnosis, *probe_list = run(*network, *options).split("\n\n")
+    diagnosis, *probe_list = run(network, *options).split("\n\n")
     assert diagnosis.splitlines() == lines, (sheet, diagnosis, lines)
     assert len(probe_list) == bool(follow_ups), (sheet, probe_list)
     if follow_ups:
         listed = read_probes(probe_list[0].splitlines()[1:], first_number=len(sheet) + 1)
         assert listed == follow_ups, (sheet, listed, follow_ups)
 
-    pending = read_sheet(run(*network, "--sheet", *options))
+    pending = read_sheet(run(network, "--sheet", *options))
     assert pending == [line_of(path, "pending") for path in follow_ups], (sheet, pending)
 
     # Rule 2.
     sent = Counter(line["sender"] for line in sheet + pending)
-    assert all(sent[line["sender"]] <= network[0][line["sender"]] for line in pending)
+    assert all(sent[line["sender"]] <= network.allowances[line["sender"]] for line in pending)
 
     # Rule 11.
     assert all(line["sender"] != excused for line in pending)
@@ -108,11 +110,11 @@ def check_diagnosis(network, sheet, excused=None):
 
 def check_night(network, rng, broken_count):
     """Sends the plan's probes and then its follow-ups, with some links broken and a probe lost."""
-    probe_lines, table_lines, _ = [part.splitlines()[1:] for part in run(*network).split("\n\n")]
+    probe_lines, table_lines, _ = [part.splitlines()[1:] for part in run(network).split("\n\n")]
     probes = read_probes(probe_lines)
-    assert read_sheet(run(*network, "--sheet")) == [line_of(probe, "pending") for probe in probes]
+    assert read_sheet(run(network, "--sheet")) == [line_of(probe, "pending") for probe in probes]
 
-    broken = set(rng.sample(list(network[1]), min(broken_count, len(network[1]))))
+    broken = set(rng.sample(list(network.links), min(broken_count, len(network.links))))
     lost = rng.randrange(2 * len(probes) + 1)
     sheet = []
     for round_number in range(3):
@@ -138,7 +140,7 @@ def check_any_sheet(network, rng):
 
     If there's a follow-up, the sheet is diagnosed again with one of their senders excused.
     """
-    paths = possible_paths(*network)
+    paths = possible_paths(network)
     probes = rng.choices(paths, k=rng.randrange(9)) if paths else []
     results = ["ok", "pending", "failed", "failed", "failed"]
     sheet = [line_of(probe, rng.choice(results)) for probe in probes]

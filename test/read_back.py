@@ -1,43 +1,20 @@
-"""Runs the built program on a network, and checks its report by rules 1 to 8 in NOTES.md.
-
-`allowances` maps each station's name to its allowance, and `links` each link's name to its ends.
-"""
+"""Plans a network, and checks its report by rules 1 to 8 in NOTES.md."""
 
 import json
-import os
 import pathlib
 import re
-import subprocess
 import sys
-import time
 from collections import Counter, defaultdict
 
 sys.path.insert(0, str(pathlib.Path(__file__).resolve().parent.parent / "legacy"))
 import probe_paths
+from support.program import run
 
 NO_FAILURE = None
 NAME = r'(?:"(?:[^"\\]|\\.)*"|[^\s,:"]+)'
 SUSPECT = f"(?:no failure|{NAME})"
 PROBE_LINE = rf"(\d+)  +({NAME})  +({NAME})  +({NAME}(?:, {NAME})*)"
 TABLE_LINE = rf"(none|\d+(?:, \d+)*) -> (ambiguous: )?({SUSPECT}(?:, {SUSPECT})*)"
-
-
-def run(allowances, links, max_hops, *options, stderr=None):
-    network = {
-        "max_hops": max_hops,
-        "stations": [{"name": name, "allowance": count} for name, count in allowances.items()],
-        "routers": sorted({end for ends in links.values() for end in ends} - set(allowances)),
-        "links": [{"name": name, "from": a, "to": b} for name, (a, b) in links.items()],
-    }
-    command = [os.environ["PROGRAM"], *options, "-"]
-    return subprocess.check_output(
-        command, input=json.dumps(network), stderr=stderr, encoding="utf-8"
-    )
-
-
-def timed_run(*arguments):
-    start = time.monotonic()
-    return run(*arguments), time.monotonic() - start
 
 
 def fields(pattern, line):
@@ -92,7 +69,8 @@ def cost_of(routes, links):
     return f"{len(routes)} {sum(map(len, routes))} {pinpointed} of {len(links)}"
 
 
-def check_route(probe, allowances, links, max_hops):
+def check_route(probe, network):
+    allowances, links, max_hops = network
     places = [probe.sender]
     for link in probe.links:
         (there,) = set(links[link]) - {places[-1]}
@@ -134,9 +112,10 @@ def better_exchanges(probes, paths, table, old_key_of):
                     yield probe, crossed
 
 
-def check(allowances, links, max_hops):
+def check(network):
     """Returns the number of probes in the old selection and in the new one."""
-    sections = run(allowances, links, max_hops).split("\n\n")
+    allowances, links, max_hops = network
+    sections = run(network).split("\n\n")
     probe_lines, table_lines, cost_lines = [section.splitlines()[1:] for section in sections]
     probes, table = read_probes(probe_lines), read_table(table_lines)
     routes = [probe.links for probe in probes]
@@ -156,7 +135,7 @@ def check(allowances, links, max_hops):
     assert all(count <= allowances[sender] for sender, count in sent.items())
     assert table == table_of(routes, links)
     for probe in probes:
-        check_route(probe, allowances, links, max_hops)
+        check_route(probe, network)
 
     # Rule 5: for each probe, there are two rows that differ only by its number.
     needed = {

@@ -5,7 +5,9 @@ import random
 
 from excuses import check_excuses
 from nights import check_any_sheet, check_night
-from read_back import check, run
+from read_back import check
+from support.networks import Network
+from support.program import run
 
 NAMES = [
     *["a", "A", "b", "a b", " a", "a ", "a  b", "a,b", "a, b", "a:"],
@@ -26,15 +28,15 @@ for seed in range(150):
     places = rng.sample(names, rng.randint(2, 8))
     allowances = {name: rng.randrange(4) for name in places[rng.randrange(3) :]}
     links = {name: rng.sample(places, 2) for name in rng.sample(names, rng.randrange(14))}
-    network = allowances, links, rng.randint(1, 5)
+    network = Network(allowances, links, max_hops=rng.randint(1, 5))
     try:
-        check(*network)
+        check(network)
         if seed % 10 == 0:
-            assert run(*network) == run(*network)
+            assert run(network) == run(network)
         if seed % 3 == 0:
             check_night(network, rng, broken_count=rng.randrange(4))
         ample = {name: 3 * allowance for name, allowance in allowances.items()}
-        check_any_sheet((ample, *network[1:]), rng)
+        check_any_sheet(network._replace(allowances=ample), rng)
         if seed % 3 == 1:
             outcomes |= check_excuses(network, rng.sample(list(allowances), len(allowances) // 2))
     except Exception as error:

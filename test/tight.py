@@ -3,17 +3,18 @@
 
 import random
 
-from meshes import every_other_place, mesh
-from read_back import NO_FAILURE, check, read_table, run, timed_run
+from read_back import NO_FAILURE, check, read_table
+from support.networks import Network, every_other_place, mesh
+from support.program import run, timed_run
 
 # There's too little allowance here to tell every pair apart.
-check(every_other_place(200, 1), mesh(200, 500), max_hops=4)
+check(Network(every_other_place(200, 1), mesh(200, 500), max_hops=4))
 
 # Here the old selection spends every allowance on short paths, and leaves most links unwatched.
 for seed in range(1, 21):
-    network = every_other_place(60, 1), mesh(60, 100, seed), 5
-    check(*network)
-    table = read_table(run(*network).split("\n\n")[1].splitlines()[1:])
+    network = Network(every_other_place(60, 1), mesh(60, 100, seed), max_hops=5)
+    check(network)
+    table = read_table(run(network).split("\n\n")[1].splitlines()[1:])
     unwatched = len(table.pop(()) - {NO_FAILURE})
     pinpointed = sum(len(row) == 1 for row in table.values())
     assert pinpointed >= 55 and unwatched <= 35, (seed, pinpointed, unwatched)
@@ -22,11 +23,11 @@ for seed in range(1, 21):
 for seed in range(60):
     rng = random.Random(seed)
     allowances = {f"place{place}": rng.randrange(3) for place in range(60)}
-    check(allowances, mesh(60, 80, seed), max_hops=rng.randint(1, 4))
+    check(Network(allowances, mesh(60, 80, seed), max_hops=rng.randint(1, 4)))
 
 # A mesh of 1,000 links takes about as long to plan as with ample allowances.
-_, ample_time = timed_run(every_other_place(600, 1000), mesh(600, 1000), 6)
-report, tight_time = timed_run(every_other_place(600, 1), mesh(600, 1000), 6)
+_, ample_time = timed_run(Network(every_other_place(600, 1000), mesh(600, 1000), max_hops=6))
+report, tight_time = timed_run(Network(every_other_place(600, 1), mesh(600, 1000), max_hops=6))
 pinpointed = int(report.split()[-3])
 assert pinpointed >= 750, pinpointed
 assert tight_time <= 4 * ample_time, (tight_time, ample_time)
