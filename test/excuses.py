@@ -3,19 +3,15 @@
 import subprocess
 from collections import Counter
 
-from nights import line_of, read_sheet
-from read_back import check_route, probe_paths, read_probes
+from read_back import check_route
+from support.networks import Probe
+from support.output import read_report
 from support.program import run
-
-
-def read_report(text):
-    """Returns the probes, and the text of the table and the costs."""
-    probe_list, rest = text.split("\n\n", 1)
-    return read_probes(probe_list.splitlines()[1:]), rest
+from support.sheets import line_of, read_sheet
 
 
 def turned_round(probe):
-    return probe_paths.Path(probe.receiver, probe.sender, probe.links[::-1])
+    return Probe(probe.receiver, probe.sender, probe.links[::-1])
 
 
 def check_refusal(network, station, *options):
@@ -30,10 +26,12 @@ def check_refusal(network, station, *options):
 
 def check_excuses(network, stations):
     """Excuses each of the stations in turn, and returns the kinds of outcome that it saw."""
-    planned, table_and_costs = read_report(run(network))
+    plan = read_report(run(network))
     outcomes = set()
     for station in stations:
-        expected = [turned_round(probe) if probe.sender == station else probe for probe in planned]
+        expected = [
+            turned_round(probe) if probe.sender == station else probe for probe in plan.probes
+        ]
 
         # Rule 2.
         sent = Counter(probe.sender for probe in expected)
@@ -43,15 +41,16 @@ def check_excuses(network, stations):
             outcomes.add("refused")
             continue
 
-        probes, rest = read_report(run(network, f"--excuse={station}"))
+        report = read_report(run(network, f"--excuse={station}"))
+        probes = report.probes
         assert probes == expected, (station, probes, expected)
         sheet = read_sheet(run(network, f"--excuse={station}", "--sheet"))
         assert sheet == [line_of(probe, "pending") for probe in expected], (station, sheet)
-        outcomes.add("unchanged" if probes == planned else "turned")
+        outcomes.add("unchanged" if probes == plan.probes else "turned")
 
         # Rules 4 and 11.
         for probe in probes:
             check_route(probe, network)
         assert all(probe.sender != station for probe in probes)
-        assert rest == table_and_costs, (station, rest)
+        assert report.table_and_costs == plan.table_and_costs, (station, report.table_and_costs)
     return outcomes

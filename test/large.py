@@ -4,10 +4,13 @@
 import random
 
 from excuses import check_excuses
-from nights import check_night, line_of, possible_paths, read_sheet, save
+from nights import check_night
 from read_back import check
 from support.networks import Network, every_other_place, mesh
+from support.old_module import possible_paths
+from support.output import read_diagnosis
 from support.program import timed_run
+from support.sheets import line_of, read_sheet, save
 
 old_count, new_count = check(Network(every_other_place(600, 3), mesh(600, 1000), max_hops=6))
 assert new_count < old_count / 2, (old_count, new_count)
@@ -42,6 +45,7 @@ planned, planning_time = timed_run(network, "--sheet")
 outage = [line | {"result": "failed"} for line in read_sheet(planned)]
 long_paths = [line_of(path, "failed") for path in possible_paths(network)[-30_000:]]
 for sheet in outage, outage * 100, long_paths:
-    diagnosis, diagnosis_time = timed_run(network, "--results", save(sheet))
-    assert diagnosis.startswith("up: 0 of 1000\n") and "\n\nprobe " in diagnosis
+    output, diagnosis_time = timed_run(network, "--results", save(sheet))
+    diagnosis = read_diagnosis(output, sheet)
+    assert diagnosis.lines[0] == "up: 0 of 1000" and diagnosis.follow_ups
     assert diagnosis_time <= planning_time, (len(sheet), diagnosis_time, planning_time)

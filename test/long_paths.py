@@ -4,10 +4,11 @@
 import itertools
 import random
 
-from nights import line_of, possible_paths, save
-from read_back import probe_paths, read_probes
-from support.networks import Network
+from support.networks import Network, Probe
+from support.old_module import possible_paths
+from support.output import read_diagnosis
 from support.program import timed_run
+from support.sheets import line_of, save
 
 
 def diagnose_in_time(network, sheet):
@@ -17,7 +18,7 @@ def diagnose_in_time(network, sheet):
         _, planning_time = timed_run(network)
         diagnosis, diagnosis_time = timed_run(network, "--results", save(sheet))
         if diagnosis_time <= 1.5 * planning_time:
-            return diagnosis
+            return read_diagnosis(diagnosis, sheet)
         times.append((diagnosis_time, planning_time))
     raise AssertionError(f"the diagnosis and the plan took {times}")
 
@@ -49,17 +50,17 @@ for seed, (ends, sender_share) in enumerate(itertools.product(last_links, [0, 0.
     network = Network(stations, chain(149) | {"last": ends}, max_hops=150)
     try:
         diagnosis = diagnose_in_time(network, draw_sheet(possible_paths(network), rng))
-        assert "\nsuspect: " in diagnosis
+        assert any(line.startswith("suspect: ") for line in diagnosis.lines)
     except Exception as error:
         error.add_note(f"The seed was {seed}")
         raise
 
 # Each station's probe to the last one fails.
 links = chain(300)
-to_last = [line_of((f"s{at}", "s300", list(links)[at:]), "failed") for at in range(300)]
-one_hop = [probe_paths.Path(*ends, [name]) for name, ends in links.items()]
+to_last = [line_of(Probe(f"s{at}", "s300", list(links)[at:]), "failed") for at in range(300)]
+one_hop = [Probe(*ends, [name]) for name, ends in links.items()]
 for allowance, follow_ups in (0, []), (2, one_hop):
     stations = {f"s{at}": allowance for at in range(301)}
-    lines = diagnose_in_time(Network(stations, links, max_hops=300), to_last).splitlines()
-    assert lines[:3] == ["up: 0 of 300", "suspect: " + ", ".join(links), "table: l299"]
-    assert read_probes(lines[5:], first_number=301) == follow_ups
+    diagnosis = diagnose_in_time(Network(stations, links, max_hops=300), to_last)
+    assert diagnosis.lines == ["up: 0 of 300", "suspect: " + ", ".join(links), "table: l299"]
+    assert diagnosis.follow_ups == follow_ups

@@ -1,36 +1,14 @@
-"""Plays nights on a network, and checks each diagnosis by a slow model and rules 2, 3, 10 and 11.
-
-A sheet is a list of its lines' objects.
-"""
+"""Plays nights on a network, and checks each diagnosis by a model and rules 2, 3, 10 and 11."""
 
 import json
-import pathlib
 import re
 from collections import Counter
 
-from read_back import NO_FAILURE, probe_paths, read_probes
+from support.networks import NO_FAILURE
+from support.old_module import possible_paths
+from support.output import read_diagnosis, read_report
 from support.program import run
-
-
-def line_of(probe, result):
-    sender, receiver, links = probe
-    return {"sender": sender, "receiver": receiver, "links": links, "result": result}
-
-
-def possible_paths(network):
-    allowances, links, max_hops = network
-    names = list(links)
-    paths = probe_paths.list_paths(list(allowances), list(links.values()), max_hops)
-    return [path._replace(links=[names[link] for link in path.links]) for path in paths]
-
-
-def save(sheet):
-    pathlib.Path("sheet.jsonl").write_text("".join(json.dumps(line) + "\n" for line in sheet))
-    return "sheet.jsonl"
-
-
-def read_sheet(text):
-    return [json.loads(line) for line in text.splitlines()]
+from support.sheets import line_of, read_sheet, save
 
 
 def label(name):
@@ -89,12 +67,9 @@ def check_diagnosis(network, sheet, excused=None):
     """Returns the diagnosis's lines, the links that are up and down, and the follow-ups."""
     lines, up, down, follow_ups = model(network, sheet, excused)
     options = ["--results", save(sheet)] + ([] if excused is None else [f"--excuse={excused}"])
-    diagnosis, *probe_list = run(network, *options).split("\n\n")
-    assert diagnosis.splitlines() == lines, (sheet, diagnosis, lines)
-    assert len(probe_list) == bool(follow_ups), (sheet, probe_list)
-    if follow_ups:
-        listed = read_probes(probe_list[0].splitlines()[1:], first_number=len(sheet) + 1)
-        assert listed == follow_ups, (sheet, listed, follow_ups)
+    diagnosis = read_diagnosis(run(network, *options), sheet)
+    assert diagnosis.lines == lines, (sheet, diagnosis.lines, lines)
+    assert diagnosis.follow_ups == follow_ups, (sheet, diagnosis.follow_ups, follow_ups)
 
     pending = read_sheet(run(network, "--sheet", *options))
     assert pending == [line_of(path, "pending") for path in follow_ups], (sheet, pending)
@@ -110,8 +85,8 @@ def check_diagnosis(network, sheet, excused=None):
 
 def check_night(network, rng, broken_count):
     """Sends the plan's probes and then its follow-ups, with some links broken and a probe lost."""
-    probe_lines, table_lines, _ = [part.splitlines()[1:] for part in run(network).split("\n\n")]
-    probes = read_probes(probe_lines)
+    report = read_report(run(network))
+    probes = report.probes
     assert read_sheet(run(network, "--sheet")) == [line_of(probe, "pending") for probe in probes]
 
     broken = set(rng.sample(list(network.links), min(broken_count, len(network.links))))
@@ -128,9 +103,8 @@ def check_night(network, rng, broken_count):
 
         # Rule 3.
         if round_number == 0:
-            table = dict(line.split(" -> ", 1) for line in table_lines)
-            failed = [str(at) for at, line in enumerate(sheet, 1) if line["result"] == "failed"]
-            assert lines[-1] == "table: " + table.get(", ".join(failed) or "none", "no row")
+            failed = tuple(at for at, line in enumerate(sheet, 1) if line["result"] == "failed")
+            assert lines[-1] == "table: " + report.row_texts.get(failed, "no row")
         if not probes:
             break
 

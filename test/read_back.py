@@ -1,54 +1,11 @@
 """Plans a network, and checks its report by rules 1 to 8 in NOTES.md."""
 
-import json
-import pathlib
-import re
-import sys
 from collections import Counter, defaultdict
 
-sys.path.insert(0, str(pathlib.Path(__file__).resolve().parent.parent / "legacy"))
-import probe_paths
+from support.networks import NO_FAILURE
+from support.old_module import old_plan
+from support.output import Cost, read_report
 from support.program import run
-
-NO_FAILURE = None
-NAME = r'(?:"(?:[^"\\]|\\.)*"|[^\s,:"]+)'
-SUSPECT = f"(?:no failure|{NAME})"
-PROBE_LINE = rf"(\d+)  +({NAME})  +({NAME})  +({NAME}(?:, {NAME})*)"
-TABLE_LINE = rf"(none|\d+(?:, \d+)*) -> (ambiguous: )?({SUSPECT}(?:, {SUSPECT})*)"
-
-
-def fields(pattern, line):
-    match = re.fullmatch(pattern, line)
-    assert match, line
-    return match.groups()
-
-
-def read_name(label):
-    if label == "no failure":
-        return NO_FAILURE
-    return json.loads(label) if label.startswith('"') else label
-
-
-def read_probes(lines, first_number=1):
-    probes = []
-    for expected_number, line in enumerate(lines, first_number):
-        number, sender, receiver, route = fields(PROBE_LINE, line)
-        assert int(number) == expected_number, line
-        names = [read_name(label) for label in re.findall(NAME, route)]
-        probes.append(probe_paths.Path(read_name(sender), read_name(receiver), names))
-    return probes
-
-
-def read_table(lines):
-    table = {}
-    for line in lines:
-        failed, warning, suspects = fields(TABLE_LINE, line)
-        numbers = () if failed == "none" else tuple(map(int, failed.split(", ")))
-        names = [read_name(label) for label in re.findall(SUSPECT, suspects)]
-        assert bool(warning) == (len(names) > 1), line
-        assert numbers not in table and len(set(names)) == len(names), line
-        table[numbers] = set(names)
-    return table
 
 
 def table_of(routes, links):
@@ -66,7 +23,7 @@ def row_keys(table):
 def cost_of(routes, links):
     table = table_of(routes, links)
     pinpointed = sum(len(row) == 1 and NO_FAILURE not in row for row in table.values())
-    return f"{len(routes)} {sum(map(len, routes))} {pinpointed} of {len(links)}"
+    return Cost(len(routes), sum(map(len, routes)), pinpointed, len(links))
 
 
 def check_route(probe, network):
@@ -92,9 +49,10 @@ def better_exchanges(probes, paths, table, old_key_of):
     """Yields each probe and path whose exchange adds a row, and keeps the old pairs apart."""
     key_of = row_keys(table)
     splitting = defaultdict(list)  # No other path could add a row, even as an extra probe.
-    for sender, crossed in paths:
+    for path in paths:
+        crossed = set(path.links)
         if not all(table[key_of[name]] <= crossed for name in crossed):
-            splitting[sender].append(crossed)
+            splitting[path.sender].append(crossed)
 
     for number, probe in enumerate(probes, 1):
         if not splitting[probe.sender]:
@@ -114,16 +72,13 @@ def better_exchanges(probes, paths, table, old_key_of):
 
 def check(network):
     """Returns the number of probes in the old selection and in the new one."""
-    allowances, links, max_hops = network
-    sections = run(network).split("\n\n")
-    probe_lines, table_lines, cost_lines = [section.splitlines()[1:] for section in sections]
-    probes, table = read_probes(probe_lines), read_table(table_lines)
+    allowances, links = network.allowances, network.links
+    report = read_report(run(network))
+    probes, table = report.probes, report.table
     routes = [probe.links for probe in probes]
 
-    stations, link_names = list(allowances), list(links)
-    paths = probe_paths.list_paths(stations, list(links.values()), max_hops)
-    selected = probe_paths.select_in_order(paths, len(links), allowances)
-    old_routes = [[link_names[link] for link in paths[at].links] for at in selected]
+    paths, old_selection = old_plan(network)
+    old_routes = [probe.links for probe in old_selection]
     old_table = table_of(old_routes, links)
 
     # Rule 1: the failures that share a row shared one before.
@@ -150,17 +105,17 @@ def check(network):
     key_of, able = row_keys(table), stations_that_can_afford_another(probes, allowances)
     for path in paths:
         if path.sender in able:
-            crossed = {link_names[link] for link in path.links}
+            crossed = set(path.links)
             assert all(table[key_of[name]] <= crossed for name in crossed), path
 
     # Rule 8.
-    named_paths = [(path.sender, {link_names[link] for link in path.links}) for path in paths]
-    better = next(better_exchanges(probes, named_paths, table, old_key_of), None)
+    better = next(better_exchanges(probes, paths, table, old_key_of), None)
     assert better is None, better
 
+    stations = list(allowances)
     order = [(stations.index(probe.sender), stations.index(probe.receiver)) for probe in probes]
     assert order == sorted(order)
 
-    costs = [" ".join(line.split()) for line in cost_lines]
-    assert costs == [f"old {cost_of(old_routes, links)}", f"new {cost_of(routes, links)}"], costs
+    assert report.old_cost == cost_of(old_routes, links), report.old_cost
+    assert report.new_cost == cost_of(routes, links), report.new_cost
     return len(old_routes), len(routes)

@@ -3,8 +3,9 @@
 
 import random
 
-from read_back import NO_FAILURE, check, read_table
-from support.networks import Network, every_other_place, mesh
+from read_back import check
+from support.networks import NO_FAILURE, Network, every_other_place, mesh
+from support.output import read_report
 from support.program import run, timed_run
 
 # There's too little allowance here to tell every pair apart.
@@ -14,7 +15,7 @@ check(Network(every_other_place(200, 1), mesh(200, 500), max_hops=4))
 for seed in range(1, 21):
     network = Network(every_other_place(60, 1), mesh(60, 100, seed), max_hops=5)
     check(network)
-    table = read_table(run(network).split("\n\n")[1].splitlines()[1:])
+    table = read_report(run(network)).table
     unwatched = len(table.pop(()) - {NO_FAILURE})
     pinpointed = sum(len(row) == 1 for row in table.values())
     assert pinpointed >= 55 and unwatched <= 35, (seed, pinpointed, unwatched)
@@ -28,6 +29,6 @@ for seed in range(60):
 # A mesh of 1,000 links takes about as long to plan as with ample allowances.
 _, ample_time = timed_run(Network(every_other_place(600, 1000), mesh(600, 1000), max_hops=6))
 report, tight_time = timed_run(Network(every_other_place(600, 1), mesh(600, 1000), max_hops=6))
-pinpointed = int(report.split()[-3])
+pinpointed = read_report(report).new_cost.pinpointed
 assert pinpointed >= 750, pinpointed
 assert tight_time <= 4 * ample_time, (tight_time, ample_time)

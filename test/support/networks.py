@@ -1,8 +1,10 @@
-"""The networks that the scripts give the program."""
+"""Networks and their probes, with everything known by its name."""
 
 import json
 import random
 from typing import NamedTuple
+
+NO_FAILURE = None  # Any other failure is a link's name.
 
 
 class Network(NamedTuple):
@@ -17,6 +19,12 @@ class Network(NamedTuple):
         return json.dumps(
             dict(max_hops=self.max_hops, stations=stations, routers=sorted(routers), links=links)
         )
+
+
+class Probe(NamedTuple):
+    sender: str
+    receiver: str
+    links: list
 
 
 def mesh(place_count, link_count, seed=1):
