@@ -3,15 +3,10 @@
 import subprocess
 from collections import Counter
 
-from read_back import check_route
-from support.networks import Probe
 from support.output import read_report
+from support.plan_model import is_possible, turned_round
 from support.program import run
 from support.sheets import line_of, read_sheet
-
-
-def turned_round(probe):
-    return Probe(probe.receiver, probe.sender, probe.links[::-1])
 
 
 def check_refusal(network, station, *options):
@@ -50,7 +45,7 @@ def check_excuses(network, stations):
 
         # Rules 4 and 11.
         for probe in probes:
-            check_route(probe, network)
+            assert is_possible(probe, network), probe
         assert all(probe.sender != station for probe in probes)
         assert report.table_and_costs == plan.table_and_costs, (station, report.table_and_costs)
     return outcomes

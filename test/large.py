@@ -5,26 +5,28 @@ import random
 
 from excuses import check_excuses
 from nights import check_night
-from read_back import check
+from plans import check_plan
 from support.networks import Network, every_other_place, mesh
 from support.old_module import possible_paths
 from support.output import read_diagnosis
 from support.program import timed_run
 from support.sheets import line_of, read_sheet, save
 
-old_count, new_count = check(Network(every_other_place(600, 3), mesh(600, 1000), max_hops=6))
+network = Network(every_other_place(600, 3), mesh(600, 1000), max_hops=6)
+old_count, new_count = check_plan(network)
 assert new_count < old_count / 2, (old_count, new_count)
 
 chain = {f"link{at}": (f"place{at}", f"place{at + 1}") for at in range(2000)}
-assert check(Network({"place0": 5, "place2000": 5}, chain, max_hops=2**63 - 1)) == (1, 1)
+assert check_plan(Network({"place0": 5, "place2000": 5}, chain, max_hops=2**63 - 1)) == (1, 1)
 
 # The last link can only be watched once each of the other probes has been turned round.
 stations = {f"place{at}": int(at < 2000) for at in reversed(range(2001))}
-assert check(Network(stations, chain, max_hops=1)) == (1999, 2000)
+assert check_plan(Network(stations, chain, max_hops=1)) == (1999, 2000)
 
 # One station sends every probe, so Python has to be given all of a huge allowance.
 parallel = {f"link{at}": ("place0", "place1") for at in range(200)}
-assert check(Network({"place0": 0, "place1": 2**63 - 1}, parallel, max_hops=1)) == (200, 200)
+network = Network({"place0": 0, "place1": 2**63 - 1}, parallel, max_hops=1)
+assert check_plan(network) == (200, 200)
 
 for seed in range(12):
     network = Network(every_other_place(60, 2 + seed % 4), mesh(60, 100, seed), max_hops=4)

@@ -5,7 +5,7 @@ import random
 
 from excuses import check_excuses
 from nights import check_any_sheet, check_night
-from read_back import check
+from plans import check_plan
 from support.networks import Network
 from support.program import run
 
@@ -30,7 +30,7 @@ for seed in range(150):
     links = {name: rng.sample(places, 2) for name in rng.sample(names, rng.randrange(14))}
     network = Network(allowances, links, max_hops=rng.randint(1, 5))
     try:
-        check(network)
+        check_plan(network)
         if seed % 10 == 0:
             assert run(network) == run(network)
         if seed % 3 == 0:
