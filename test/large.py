@@ -6,22 +6,22 @@ import random
 from excuses import check_excuses
 from nights import check_night
 from plans import check_plan
-from support.networks import Network, every_other_place, mesh
+from support.networks import Network, chain, every_other_place, mesh
 from support.old_module import possible_paths
-from support.output import read_diagnosis
-from support.program import timed_run
-from support.sheets import line_of, read_sheet, save
+from support.program import run
+from support.sheets import line_of, read_sheet
+from support.timing import diagnose_in_time
 
 network = Network(every_other_place(600, 3), mesh(600, 1000), max_hops=6)
 old_count, new_count = check_plan(network)
 assert new_count < old_count / 2, (old_count, new_count)
 
-chain = {f"link{at}": (f"place{at}", f"place{at + 1}") for at in range(2000)}
-assert check_plan(Network({"place0": 5, "place2000": 5}, chain, max_hops=2**63 - 1)) == (1, 1)
+network = Network({"place0": 5, "place2000": 5}, chain(2000), max_hops=2**63 - 1)
+assert check_plan(network) == (1, 1)
 
 # The last link can only be watched once each of the other probes has been turned round.
 stations = {f"place{at}": int(at < 2000) for at in reversed(range(2001))}
-assert check_plan(Network(stations, chain, max_hops=1)) == (1999, 2000)
+assert check_plan(Network(stations, chain(2000), max_hops=1)) == (1999, 2000)
 
 # One station sends every probe, so Python has to be given all of a huge allowance.
 parallel = {f"link{at}": ("place0", "place1") for at in range(200)}
@@ -43,11 +43,8 @@ for allowance, outcome in (200, "turned"), (199, "refused"):
 # A diagnosis takes no longer than planning, even if a long sheet has nothing but failures. It
 # usually takes a quarter as long.
 network = Network(every_other_place(600, 1000), mesh(600, 1000), max_hops=6)
-planned, planning_time = timed_run(network, "--sheet")
-outage = [line | {"result": "failed"} for line in read_sheet(planned)]
+outage = [line | {"result": "failed"} for line in read_sheet(run(network, "--sheet"))]
 long_paths = [line_of(path, "failed") for path in possible_paths(network)[-30_000:]]
-for sheet in outage, outage * 100, long_paths:
-    output, diagnosis_time = timed_run(network, "--results", save(sheet))
-    diagnosis = read_diagnosis(output, sheet)
+sheets = [outage, outage * 100, long_paths]
+for diagnosis in diagnose_in_time(network, sheets, max_ratio=1, tries=1):
     assert diagnosis.lines[0] == "up: 0 of 1000" and diagnosis.follow_ups
-    assert diagnosis_time <= planning_time, (len(sheet), diagnosis_time, planning_time)

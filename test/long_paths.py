@@ -4,27 +4,10 @@
 import itertools
 import random
 
-from support.networks import Network, Probe
+from support.networks import Network, Probe, chain
 from support.old_module import possible_paths
-from support.output import read_diagnosis
-from support.program import timed_run
-from support.sheets import line_of, save
-
-
-def diagnose_in_time(network, sheet):
-    """Returns the diagnosis. Both are timed up to three times, since the machine may be busy."""
-    times = []
-    for _ in range(3):
-        _, planning_time = timed_run(network)
-        diagnosis, diagnosis_time = timed_run(network, "--results", save(sheet))
-        if diagnosis_time <= 1.5 * planning_time:
-            return read_diagnosis(diagnosis, sheet)
-        times.append((diagnosis_time, planning_time))
-    raise AssertionError(f"the diagnosis and the plan took {times}")
-
-
-def chain(link_count):
-    return {f"l{at}": (f"s{at}", f"s{at + 1}") for at in range(link_count)}
+from support.sheets import line_of
+from support.timing import diagnose_in_time
 
 
 def draw_sheet(paths, rng):
@@ -43,13 +26,16 @@ def draw_sheet(paths, rng):
 
 
 # The last links make a chain, a ring, a chain with one link doubled, and a chain with a branch.
-last_links = [("s149", "s150"), ("s149", "s0"), ("s75", "s76"), ("s50", "s150")]
-for seed, (ends, sender_share) in enumerate(itertools.product(last_links, [0, 0.1, 1])):
+last_links = [(149, 150), (149, 0), (75, 76), (50, 150)]
+for seed, ((a, b), sender_share) in enumerate(itertools.product(last_links, [0, 0.1, 1])):
     rng = random.Random(seed)
-    stations = {f"s{at}": rng.choice([2, 500]) * (rng.random() < sender_share) for at in range(151)}
-    network = Network(stations, chain(149) | {"last": ends}, max_hops=150)
+    stations = {
+        f"place{at}": rng.choice([2, 500]) * (rng.random() < sender_share) for at in range(151)
+    }
+    network = Network(stations, chain(149) | {"last": (f"place{a}", f"place{b}")}, max_hops=150)
     try:
-        diagnosis = diagnose_in_time(network, draw_sheet(possible_paths(network), rng))
+        sheet = draw_sheet(possible_paths(network), rng)
+        [diagnosis] = diagnose_in_time(network, [sheet], max_ratio=1.5, tries=3)
         assert any(line.startswith("suspect: ") for line in diagnosis.lines)
     except Exception as error:
         error.add_note(f"The seed was {seed}")
@@ -57,10 +43,12 @@ for seed, (ends, sender_share) in enumerate(itertools.product(last_links, [0, 0.
 
 # Each station's probe to the last one fails.
 links = chain(300)
-to_last = [line_of(Probe(f"s{at}", "s300", list(links)[at:]), "failed") for at in range(300)]
+to_last = [
+    line_of(Probe(f"place{at}", "place300", list(links)[at:]), "failed") for at in range(300)
+]
 one_hop = [Probe(*ends, [name]) for name, ends in links.items()]
 for allowance, follow_ups in (0, []), (2, one_hop):
-    stations = {f"s{at}": allowance for at in range(301)}
-    diagnosis = diagnose_in_time(Network(stations, links, max_hops=300), to_last)
-    assert diagnosis.lines == ["up: 0 of 300", "suspect: " + ", ".join(links), "table: l299"]
+    network = Network({f"place{at}": allowance for at in range(301)}, links, max_hops=300)
+    [diagnosis] = diagnose_in_time(network, [to_last], max_ratio=1.5, tries=3)
+    assert diagnosis.lines == ["up: 0 of 300", "suspect: " + ", ".join(links), "table: link299"]
     assert diagnosis.follow_ups == follow_ups

@@ -6,7 +6,8 @@ import random
 from plans import check_plan
 from support.networks import NO_FAILURE, Network, every_other_place, mesh
 from support.output import read_report
-from support.program import run, timed_run
+from support.program import run
+from support.timing import timed_run
 
 # There's too little allowance here to tell every pair apart.
 check_plan(Network(every_other_place(200, 1), mesh(200, 500), max_hops=4))

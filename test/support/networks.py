@@ -27,6 +27,10 @@ class Probe(NamedTuple):
     links: list
 
 
+def chain(link_count):
+    return {f"link{at}": (f"place{at}", f"place{at + 1}") for at in range(link_count)}
+
+
 def mesh(place_count, link_count, seed=1):
     rng = random.Random(seed)
     ends = [(place, rng.randrange(place)) for place in range(1, place_count)]

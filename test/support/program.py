@@ -2,7 +2,6 @@
 
 import os
 import subprocess
-import time
 
 
 def run(network, *options, stderr=None):
@@ -11,8 +10,3 @@ def run(network, *options, stderr=None):
     return subprocess.check_output(
         command, input=network.to_json(), stderr=stderr, encoding="utf-8"
     )
-
-
-def timed_run(network, *options):
-    start = time.monotonic()
-    return run(network, *options), time.monotonic() - start
