@@ -1,10 +1,10 @@
 // Exchanges a station's probes for its other paths, where the allowances leave no room to add any.
 part proofs/exchanging
 
-import ./diagnosis { keeps_apart, outcome_count, outcomes_grow, suspect_table, tells_apart }
 import ./network { Network }
 import ./probes { Probe, routes_repeat_no_link, within_allowances }
 import ./splitting { Groups, a_cut_adds_one_row, can_be_split, splits }
+import ./table { keeps_apart, row_count, rows_grow, suspect_table, tells_apart }
 
 // With the path in place of the probe at `at`, the table would have more rows, and would still tell
 // apart any two failures that `reference` does.
@@ -17,7 +17,7 @@ spec fn is_better_exchange(
 ) -> Bool {
   0 <= at < probes.size
     and keeps_apart(probes.with_item_at(at, path), reference, link_count)
-    and outcome_count(probes.with_item_at(at, path), link_count) > outcome_count(probes, link_count)
+    and row_count(probes.with_item_at(at, path), link_count) > row_count(probes, link_count)
 }
 
 // No station has a better exchange for one of its probes among its own paths.
@@ -68,7 +68,7 @@ pub fn with_more_rows(
 
   claim if result is some(better) {
     keeps_the_rules(better, reference, network)
-      and outcome_count(better, network.links.size) > outcome_count(probes, network.links.size)
+      and row_count(better, network.links.size) > row_count(probes, network.links.size)
   }
 
   // Where the allowances are ample, the table already has every row that any probes could give it.
@@ -114,7 +114,7 @@ fn exchange_each(
     if result == start {
       leaves_no_better_exchange(start, paths, reference, network.links.size)
     } else {
-      outcome_count(result, network.links.size) > outcome_count(start, network.links.size)
+      row_count(result, network.links.size) > row_count(start, network.links.size)
     }
   }
 
@@ -128,7 +128,7 @@ fn exchange_each(
   for at in 0..start.size {
     invariant probes.size == start.size and keeps_the_rules(probes, reference, network)
     invariant if aim.must_add_a_row {
-      outcome_count(probes, link_count) > outcome_count(start, link_count)
+      row_count(probes, link_count) > row_count(start, link_count)
         or (probes == start and every done in 0..at {
           every path in paths {
             if path.sender == start[done].sender {
@@ -193,7 +193,7 @@ fn best_exchange(
   var groups = Groups(others, link_count)
   var with_reference = Groups(others + reference, link_count)
   own = groups.worth_of(probes[at])
-  prove own.rows == outcome_count(probes, link_count) by {
+  prove own.rows == row_count(probes, link_count) by {
     an_exchange_is_one_more_probe(groups, probes, at, probes[at], link_count)
   }
 

@@ -1,9 +1,9 @@
 // What a night's results say about each link, however many links have failed.
 part proofs/findings
 
-import ./diagnosis { signature_of, suspect_table }
 import ./probes { Probe }
 import ./sheet { Entry, Outcome }
+import ./table { signature_of, suspect_table }
 
 pub type State = up | down | suspect | unchecked
 

@@ -1,5 +1,4 @@
 // Runs the old module and then the new selection. The claims here are the program's promises.
-import ./diagnosis { keeps_apart, tells_more_apart }
 import ./exchanging { leaves_no_better_exchange }
 import ./network { Network }
 import ./old_planner { OldPlanner }
@@ -7,6 +6,7 @@ import ./probes { Probe, within_allowances }
 import ./pruning { is_pruned }
 import ./selection { select }
 import ./splitting { leaves_no_affordable_split }
+import ./table { keeps_apart, tells_more_apart }
 
 pub data Plan { old_selection: List<Probe>, selection: List<Probe> }
 

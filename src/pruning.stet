@@ -1,6 +1,6 @@
 // Removes the probes that the others have made unnecessary.
-import ./diagnosis { Signature, can_replace, keeps_apart, signatures }
 import ./probes { Probe, within_allowances }
+import ./table { Signature, can_replace, keeps_apart, signatures }
 
 spec fn only_one_tells_apart(probes: [Probe], at: Int, a: Int, b: Int) -> Bool {
   every other, probe in probes { (probe.crosses(a) != probe.crosses(b)) == (other == at) }
@@ -31,7 +31,7 @@ fn needed_probes(probes: [Probe], link_count: Size) -> List<Bool> {
   }
 
   found = signatures(probes, link_count)
-  outcomes = Set<Signature>.of(found)
+  row_keys = Set<Signature>.of(found)
   prove every at in 0..probes.size {
     every a in probes[at].links {
       every b in 0..=link_count {
@@ -43,7 +43,7 @@ fn needed_probes(probes: [Probe], link_count: Size) -> List<Bool> {
   }
 
   List.filled_by(probes.size, at => {
-    probes[at].links.any(link => outcomes.has(found[link].filter(other => other != at)))
+    probes[at].links.any(link => row_keys.has(found[link].filter(other => other != at)))
   })
 }
 

@@ -1,10 +1,10 @@
 // Writes a plan's probe list, table of suspects and both costs, or a night's diagnosis, as text.
 import json
 import unicode
-import ./diagnosis { Signature, outcome_count, signature_of, suspect_table, tells_apart }
 import ./findings { Findings, State }
 import ./network { Network }
 import ./probes { Probe, has_no_repeats, hop_count }
+import ./table { Signature, row_count, signature_of, suspect_table, tells_apart }
 import ./turning { is_turning_of, turning_crosses_the_same_links }
 
 // `sent` has the selection's probes as they're to be sent. Only the probe list is made from it, so
@@ -84,7 +84,7 @@ fn numbered_rows(probes: [Probe], link_count: Size) -> List<Row> {
     any row in result { row.failures.has(failure) }
   }
 
-  claim result.size == outcome_count(probes, link_count)
+  claim result.size == row_count(probes, link_count)
   claim every row in result {
     every failure in row.failures {
       failure <= link_count and are_failed_by(row.failed, probes, failure)

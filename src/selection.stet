@@ -1,13 +1,11 @@
 // The new selection stage: repeated splitting and pruning, and then turning and exchanging.
-import ./diagnosis {
-  can_replace, keeps_apart, outcome_count, outcomes_grow, suspect_table, tells_more_apart,
-}
 import ./exchanging { keeps_the_rules, leaves_no_better_exchange, with_more_rows }
 import ./network { Network }
 import ./old_planner { OldPlan }
 import ./probes { Probe, hop_count, routes_repeat_no_link, within_allowances }
 import ./pruning { is_pruned, prune }
 import ./splitting { is_fully_split, leaves_no_affordable_split, split, split_with_turning }
+import ./table { can_replace, keeps_apart, row_count, rows_grow, suspect_table, tells_more_apart }
 
 pub fn select(network: Network, old_plan: OldPlan) -> List<Probe> {
   proved require within_allowances(old_plan.selection, network.allowances)
@@ -40,9 +38,9 @@ pub fn select(network: Network, old_plan: OldPlan) -> List<Probe> {
 
   // A fresh selection that tells nothing more apart can't win on its number of rows.
   prove if not tells_more_apart(fresh, old_plan.selection, link_count) {
-    outcome_count(fresh, link_count) <= outcome_count(inherited, link_count)
+    row_count(fresh, link_count) <= row_count(inherited, link_count)
   } by {
-    outcomes_grow(inherited, fresh, link_count)
+    rows_grow(inherited, fresh, link_count)
   }
 
   is_fresh_best = is_safe and rank(fresh, link_count) >= rank(inherited, link_count)
@@ -51,10 +49,10 @@ pub fn select(network: Network, old_plan: OldPlan) -> List<Probe> {
   // Turning and exchanging come last, where they can only add rows. Any earlier, they could lead
   // the search to spend the allowances on worse paths.
   turned = refine_by_turning(best, old_plan.paths, network)
-  proof outcomes_grow(turned, best, link_count)
+  proof rows_grow(turned, best, link_count)
   chosen = refine_by_exchanging(turned, old_plan.paths, old_plan.selection, network)
-  proof outcomes_grow(turned, old_plan.selection, link_count)
-  proof outcomes_grow(chosen, old_plan.selection, link_count)
+  proof rows_grow(turned, old_plan.selection, link_count)
+  proof rows_grow(chosen, old_plan.selection, link_count)
   chosen
 }
 
@@ -77,7 +75,7 @@ fn refine(start: [Probe], paths: [Probe], network: Network) -> List<Probe> {
 
   var probes = copy start
   loop {
-    decreases network.links.size + 1 - outcome_count(probes, network.links.size)
+    decreases network.links.size + 1 - row_count(probes, network.links.size)
     invariant keeps_apart(probes, start, network.links.size)
     invariant probes.size <= start.size or tells_more_apart(probes, start, network.links.size)
 
@@ -86,7 +84,7 @@ fn refine(start: [Probe], paths: [Probe], network: Network) -> List<Probe> {
     pruned_size = probes.size
     split(edit probes, paths, network.allowances, network.links.size)
     if probes.size == pruned_size { return probes }
-    proof outcomes_grow(probes, before, network.links.size)
+    proof rows_grow(probes, before, network.links.size)
   }
 }
 
@@ -105,7 +103,7 @@ fn refine_by_turning(start: [Probe], paths: [Probe], network: Network) -> List<P
 
   var probes = copy start
   loop {
-    decreases network.links.size + 1 - outcome_count(probes, network.links.size)
+    decreases network.links.size + 1 - row_count(probes, network.links.size)
 
     // Each round starts as the first one did. Without these, the proof takes a long search.
     invariant keeps_apart(probes, start, network.links.size)
@@ -119,7 +117,7 @@ fn refine_by_turning(start: [Probe], paths: [Probe], network: Network) -> List<P
     split_with_turning(edit probes, paths, network)
     if probes.size == pruned_size { return probes }
     prune(edit probes, network.links.size)
-    proof outcomes_grow(probes, before, network.links.size)
+    proof rows_grow(probes, before, network.links.size)
   }
 }
 
@@ -140,25 +138,25 @@ fn refine_by_exchanging(
   claim leaves_no_affordable_split(result, paths, network.allowances, network.links.size)
   claim leaves_no_better_exchange(result, paths, reference, network.links.size)
   claim result == start
-    or outcome_count(result, network.links.size) > outcome_count(start, network.links.size)
+    or row_count(result, network.links.size) > row_count(start, network.links.size)
 
   link_count = network.links.size
   var probes = copy start
   while with_more_rows(probes, paths, reference, network) is some(better) {
-    decreases link_count + 1 - outcome_count(probes, link_count)
+    decreases link_count + 1 - row_count(probes, link_count)
 
     spec before = better
     var pruned = better
     prune(edit pruned, link_count)
     probes = refine_by_turning(pruned, paths, network)
-    proof outcomes_grow(probes, before, link_count)
+    proof rows_grow(probes, before, link_count)
   }
 
   probes
 }
 
 spec fn beats(probes: [Probe], rival: [Probe], link_count: Size) -> Bool {
-  extra_rows = outcome_count(probes, link_count) - outcome_count(rival, link_count)
+  extra_rows = row_count(probes, link_count) - row_count(rival, link_count)
   if extra_rows != 0 { return extra_rows > 0 }
   if probes.size != rival.size { return probes.size < rival.size }
   probes.sum(probe => probe.links.size) < rival.sum(probe => probe.links.size)

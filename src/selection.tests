@@ -19,7 +19,7 @@ fn pairs_told_apart(probes: [Probe], link_count: Int) -> Set<(Int, Int)> {
   pairs
 }
 
-fn row_count(probes: [Probe], link_count: Int) -> Int {
+fn model_row_count(probes: [Probe], link_count: Int) -> Int {
   var rows = Set<List<Bool>>()
   for failure in -1..link_count {
     rows.add(probes.map(probe => probe.links.any(link => link == failure)))
@@ -81,7 +81,7 @@ fn expect_the_rules(network: Network) {
   for at, probe in chosen {
     for path in old_plan.paths.filter(path => path.sender == probe.sender) {
       exchanged = chosen[..at] + [path] + chosen[at + 1..]
-      if row_count(exchanged, link_count) > row_count(chosen, link_count) {
+      if model_row_count(exchanged, link_count) > model_row_count(chosen, link_count) {
         expect not pairs_told_apart(exchanged, link_count).has_all(old_pairs)
       }
     }

@@ -1,12 +1,12 @@
 // Adds probes that split groups of look-alike failures, until no affordable path splits any.
 part proofs/splitting
 
-import ./diagnosis {
-  a_new_pair_has_a_new_first, keeps_apart, new_firsts, outcome_count, outcomes_grow,
-  outcomes_grow_by_new_firsts, signature_of, suspect_table, tells_apart, tells_more_apart,
-}
 import ./network { Allowance, Network }
 import ./probes { Probe, has_no_repeats, spare_allowances, within_allowances }
+import ./table {
+  a_new_pair_has_a_new_first, keeps_apart, new_firsts, row_count, rows_grow,
+  rows_grow_by_new_firsts, signature_of, suspect_table, tells_apart, tells_more_apart,
+}
 import ./turning {
   can_afford_another, make_room, turning_keeps_the_routes, turning_tells_the_same_apart,
   turns_needed,
@@ -219,12 +219,12 @@ pub fn split(edit probes: List<Probe>, paths: [Probe], allowances: [Allowance], 
 
   var spare = spare_allowances(probes, allowances)
   while best_path(paths, Groups(probes, link_count), spare) is some(at) {
-    decreases link_count + 1 - outcome_count(probes, link_count)
+    decreases link_count + 1 - row_count(probes, link_count)
 
     spec before = probes
     spare[paths[at].sender] -= 1
     probes.push(paths[at])
-    proof a_split_adds_an_outcome(probes, before, paths[at], link_count)
+    proof a_split_adds_a_row(probes, before, paths[at], link_count)
   }
 }
 
@@ -243,7 +243,7 @@ pub fn split_with_turning(edit probes: List<Probe>, paths: [Probe], network: Net
       and tells_more_apart(probes, old probes, network.links.size))
 
   loop {
-    decreases network.links.size + 1 - outcome_count(probes, network.links.size)
+    decreases network.links.size + 1 - row_count(probes, network.links.size)
     invariant keeps_apart(probes, old probes, network.links.size)
     invariant probes == old probes
       or (probes.size > (old probes).size
@@ -260,6 +260,6 @@ pub fn split_with_turning(edit probes: List<Probe>, paths: [Probe], network: Net
     probes.push(paths[at])
     prove splits(paths[at], before, network.links.size)
     prove tells_more_apart(probes, before, network.links.size)
-    proof outcomes_grow(probes, before, network.links.size)
+    proof rows_grow(probes, before, network.links.size)
   }
 }

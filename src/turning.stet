@@ -1,9 +1,9 @@
 // Frees a station's allowance by turning probes round, so that their receivers send them instead.
 part proofs/turning
 
-import ./diagnosis { tells_apart }
 import ./network { Allowance, Network }
 import ./probes { Probe, routes_run_both_ways, spare_allowances, within_allowances }
+import ./table { tells_apart }
 
 // These are the same probes, with some or none of them turned round.
 pub spec fn is_turning_of(turned: [Probe], probes: [Probe]) -> Bool {

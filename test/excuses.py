@@ -20,9 +20,9 @@ def check_refusal(network, station, *options):
 
 
 def check_excuses(network, stations):
-    """Excuses each of the stations in turn, and returns the kinds of outcome that it saw."""
+    """Excuses each of the stations in turn, and returns the kinds of effect that it saw."""
     plan = read_report(run(network))
-    outcomes = set()
+    effects = set()
     for station in stations:
         expected = [
             turned_round(probe) if probe.sender == station else probe for probe in plan.probes
@@ -33,7 +33,7 @@ def check_excuses(network, stations):
         if any(count > network.allowances[sender] for sender, count in sent.items()):
             check_refusal(network, station)
             check_refusal(network, station, "--sheet")
-            outcomes.add("refused")
+            effects.add("refused")
             continue
 
         report = read_report(run(network, f"--excuse={station}"))
@@ -41,11 +41,11 @@ def check_excuses(network, stations):
         assert probes == expected, (station, probes, expected)
         sheet = read_sheet(run(network, f"--excuse={station}", "--sheet"))
         assert sheet == [line_of(probe, "pending") for probe in expected], (station, sheet)
-        outcomes.add("unchanged" if probes == plan.probes else "turned")
+        effects.add("unchanged" if probes == plan.probes else "turned")
 
         # Rules 4 and 11.
         for probe in probes:
             assert is_possible(probe, network), probe
         assert all(probe.sender != station for probe in probes)
         assert report.table_and_costs == plan.table_and_costs, (station, report.table_and_costs)
-    return outcomes
+    return effects

@@ -36,9 +36,9 @@ network = Network(every_other_place(60, 2), mesh(60, 100), max_hops=4)
 assert check_excuses(network, network.allowances) >= {"turned", "refused"}
 
 # All 200 probes move to the other station, if it can afford the last one too.
-for allowance, outcome in (200, "turned"), (199, "refused"):
+for allowance, effect in (200, "turned"), (199, "refused"):
     network = Network({"place0": 2**63 - 1, "place1": allowance}, parallel, max_hops=1)
-    assert check_excuses(network, ["place0"]) == {outcome}
+    assert check_excuses(network, ["place0"]) == {effect}
 
 # A diagnosis takes no longer than planning, even if a long sheet has nothing but failures. It
 # usually takes a quarter as long.

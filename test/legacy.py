@@ -26,14 +26,15 @@ def paths_by_brute_force(stations, links, max_hops):
 
 
 def selection_by_brute_force(paths, link_count, allowances):
-    def outcomes(selected):
+    def row_count(selected):
         failures = [None, *range(link_count)]
         return len({tuple(link in paths[at].links for at in selected) for link in failures})
 
     selected = []
     for position, path in enumerate(paths):
         sent = sum(paths[at].sender == path.sender for at in selected)
-        if sent < allowances[path.sender] and outcomes(selected + [position]) > outcomes(selected):
+        adds_a_row = row_count(selected + [position]) > row_count(selected)
+        if sent < allowances[path.sender] and adds_a_row:
             selected.append(position)
     return selected
 

@@ -21,7 +21,7 @@ NAMES = [
 # These are all one name, so each network has just one of them.
 SPELLINGS = ["Ñuble", "N\u0303uble", "Ñu\u200bble"]
 
-outcomes = set()
+effects = set()
 for seed in range(150):
     rng = random.Random(seed)
     names = [*NAMES, rng.choice(SPELLINGS)]
@@ -38,9 +38,9 @@ for seed in range(150):
         ample = {name: 3 * allowance for name, allowance in allowances.items()}
         check_any_sheet(network._replace(allowances=ample), rng)
         if seed % 3 == 1:
-            outcomes |= check_excuses(network, rng.sample(list(allowances), len(allowances) // 2))
+            effects |= check_excuses(network, rng.sample(list(allowances), len(allowances) // 2))
     except Exception as error:
         error.add_note(f"The network was {network}")
         raise
 
-assert outcomes == {"unchanged", "turned", "refused"}, outcomes
+assert effects == {"unchanged", "turned", "refused"}, effects

@@ -9,7 +9,7 @@ proof fn an_exchange_is_one_more_probe(
   link_count: Size,
 ) {
   require 0 <= at < probes.size, groups.describes(probes[..at] + probes[at + 1..], link_count)
-  claim groups.rows_with(path) == outcome_count(probes.with_item_at(at, path), link_count)
+  claim groups.rows_with(path) == row_count(probes.with_item_at(at, path), link_count)
 
   a_cut_adds_one_row(groups, probes[..at] + probes[at + 1..], path, link_count)
 }
@@ -27,7 +27,7 @@ proof fn a_lost_pair_would_add_a_row(
 
   spec exchanged = probes.with_item_at(at, path)
   claim keeps_apart(exchanged, reference, link_count)
-    == (with_reference.rows_with(path) == outcome_count(exchanged, link_count))
+    == (with_reference.rows_with(path) == row_count(exchanged, link_count))
 
   others = probes[..at] + probes[at + 1..]
   a_cut_adds_one_row(with_reference, others + reference, path, link_count)
@@ -38,13 +38,12 @@ proof fn a_lost_pair_would_add_a_row(
     }
   }
 
-  outcomes_grow(others + reference + [path], exchanged, link_count)
+  rows_grow(others + reference + [path], exchanged, link_count)
 }
 
 proof fn only_a_split_adds_a_row(probes: [Probe], at: Int, path: Probe, link_count: Size) {
   require 0 <= at < probes.size, not splits(path, probes, link_count)
-  claim outcome_count(probes.with_item_at(at, path), link_count)
-    <= outcome_count(probes, link_count)
+  claim row_count(probes.with_item_at(at, path), link_count) <= row_count(probes, link_count)
 
-  outcomes_grow(probes, probes.with_item_at(at, path), link_count)
+  rows_grow(probes, probes.with_item_at(at, path), link_count)
 }

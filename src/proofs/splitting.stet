@@ -3,7 +3,7 @@ part of splitting
 
 // There's a group for each row, and two failures share one exactly when no probe tells them apart.
 pub spec fn Groups.describes(self, probes: [Probe], link_count: Size) -> Bool {
-  @sizes.size == outcome_count(probes, link_count)
+  @sizes.size == row_count(probes, link_count)
     and @group_of.size == link_count + 1
     and every a in 0..=link_count {
       every b in 0..=link_count { (@group_of[a] != @group_of[b]) == tells_apart(probes, a, b) }
@@ -59,11 +59,11 @@ proof fn members_add_up(links: [Int], group_of: [Size], group: Int) {
   }
 }
 
-proof fn a_split_adds_an_outcome(after: [Probe], before: [Probe], path: Probe, link_count: Size) {
+proof fn a_split_adds_a_row(after: [Probe], before: [Probe], path: Probe, link_count: Size) {
   require after == before + [path], splits(path, before, link_count)
-  claim outcome_count(after, link_count) > outcome_count(before, link_count)
+  claim row_count(after, link_count) > row_count(before, link_count)
 
-  outcomes_grow(after, before, link_count)
+  rows_grow(after, before, link_count)
 }
 
 // One of the path's first links is in the group, and the path misses another of its members.
@@ -100,7 +100,7 @@ pub spec fn Groups.rows_with(self, path: Probe) -> Int {
 // Each group that a path cuts gets just one more failure that's the first of its kind.
 pub proof fn a_cut_adds_one_row(groups: Groups, probes: [Probe], path: Probe, link_count: Size) {
   require groups.describes(probes, link_count)
-  claim groups.rows_with(path) == outcome_count(probes + [path], link_count)
+  claim groups.rows_with(path) == row_count(probes + [path], link_count)
 
   after = probes + [path]
   group_of = groups.group_of
@@ -111,7 +111,7 @@ pub proof fn a_cut_adds_one_row(groups: Groups, probes: [Probe], path: Probe, li
   }
 
   gained = new_firsts(after, probes, link_count)
-  outcomes_grow_by_new_firsts(after, probes, link_count)
+  rows_grow_by_new_firsts(after, probes, link_count)
   cut = range_list(0, groups.sizes.size)
     .filter(group => is_cut(path, path.links.size, group_of, group))
   theirs = gained.map(failure => Int(group_of[failure]))

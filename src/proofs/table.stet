@@ -1,6 +1,5 @@
-// Why the number of outcomes is the number of rows in the table, and shows which of two selections
-// tells more apart.
-part of diagnosis
+// Why `row_count` is the size of the table, and shows which of two selections tells more apart.
+part of table
 
 // Returns the lowest failure that looks like this one.
 spec fn first_look_alike(probes: [Probe], failure: Int) -> Int {
@@ -29,10 +28,10 @@ pub spec fn new_firsts(probes: [Probe], reference: [Probe], link_count: Size) ->
   )
 }
 
-pub proof fn outcomes_grow_by_new_firsts(probes: [Probe], reference: [Probe], link_count: Size) {
+pub proof fn rows_grow_by_new_firsts(probes: [Probe], reference: [Probe], link_count: Size) {
   require keeps_apart(probes, reference, link_count)
-  claim outcome_count(probes, link_count)
-    == outcome_count(reference, link_count) + new_firsts(probes, reference, link_count).size
+  claim row_count(probes, link_count)
+    == row_count(reference, link_count) + new_firsts(probes, reference, link_count).size
 }
 
 pub proof fn a_new_pair_has_a_new_first(
@@ -55,13 +54,13 @@ pub proof fn a_new_pair_has_a_new_first(
   prove new_firsts(probes, reference, link_count).has(high)
 }
 
-pub proof fn outcomes_grow(probes: [Probe], reference: [Probe], link_count: Size) {
+pub proof fn rows_grow(probes: [Probe], reference: [Probe], link_count: Size) {
   require keeps_apart(probes, reference, link_count)
-  claim outcome_count(probes, link_count) >= outcome_count(reference, link_count)
-  claim (outcome_count(probes, link_count) > outcome_count(reference, link_count))
+  claim row_count(probes, link_count) >= row_count(reference, link_count)
+  claim (row_count(probes, link_count) > row_count(reference, link_count))
     == tells_more_apart(probes, reference, link_count)
 
-  outcomes_grow_by_new_firsts(probes, reference, link_count)
+  rows_grow_by_new_firsts(probes, reference, link_count)
   prove every a in 0..=link_count {
     every b in 0..=link_count {
       if tells_apart(probes, a, b) and not tells_apart(reference, a, b) {
@@ -73,7 +72,7 @@ pub proof fn outcomes_grow(probes: [Probe], reference: [Probe], link_count: Size
   }
 }
 
-proof fn one_row_for_each_outcome(
+proof fn one_row_for_each_signature(
   probes: [Probe],
   link_count: Size,
   found: [Signature],
@@ -86,7 +85,7 @@ proof fn one_row_for_each_outcome(
     every b in 0..=link_count { (found[a] != found[b]) == tells_apart(probes, a, b) }
   }
 
-  claim keys.size == outcome_count(probes, link_count)
+  claim keys.size == row_count(probes, link_count)
 
   firsts = range_list(0, link_count + 1).filter(failure => is_first_of_its_kind(probes, failure))
   prove firsts.all_distinct(failure => failure)

@@ -1,9 +1,9 @@
-// What a selection of probes reveals about a single failed link.
+// A plan's table: what a selection of probes reveals about a single failed link.
 //
 // A failure is known by its link's number. The number after the last link's, `link_count`, stands
 // for "no failure". No probe crosses it, so noticing a link's failure is the same as telling it
 // apart from that one.
-part proofs/diagnosis
+part proofs/table
 
 import ./probes { Probe, has_no_repeats }
 
@@ -30,8 +30,8 @@ spec fn is_first_of_its_kind(probes: [Probe], failure: Int) -> Bool {
   every lower in 0..failure { tells_apart(probes, lower, failure) }
 }
 
-// The number of different sets of failed probes that can occur.
-pub spec fn outcome_count(probes: [Probe], link_count: Size) -> Int {
+// The table has a row for each set of failed probes that can occur.
+pub spec fn row_count(probes: [Probe], link_count: Size) -> Int {
   claim 0 <= result <= link_count + 1
 
   range_list(0, link_count + 1).count(failure => is_first_of_its_kind(probes, failure))
@@ -104,7 +104,7 @@ pub fn suspect_table(probes: [Probe], link_count: Size) -> Map<Signature, List<S
     }
   }
 
-  claim result.size == outcome_count(probes, link_count)
+  claim result.size == row_count(probes, link_count)
 
   found = signatures(probes, link_count)
   failures: List<Size> = List.filled_by(link_count + 1, failure => failure)
@@ -126,7 +126,7 @@ pub fn suspect_table(probes: [Probe], link_count: Size) -> Map<Signature, List<S
     )
   }
 
-  proof one_row_for_each_outcome(probes, link_count, found, rows.keys())
+  proof one_row_for_each_signature(probes, link_count, found, rows.keys())
   rows
 }
 
