@@ -1,9 +1,10 @@
 // Exchanges a station's probes for its other paths, where the allowances leave no room to add any.
 part proofs/exchanging
 
+import ./groups { Groups, a_cut_adds_one_row }
 import ./network { Network }
 import ./probes { Probe, routes_repeat_no_link, within_allowances }
-import ./splitting { Groups, a_cut_adds_one_row, can_be_split, splits }
+import ./splitting { can_be_split, splits }
 import ./table { keeps_apart, row_count, rows_grow, suspect_table, tells_apart }
 
 // With the path in place of the probe at `at`, the table would have more rows, and would still tell

@@ -1,5 +1,5 @@
 // Why counting a path's links in each group shows which ones it splits, and the rows that it adds.
-part of splitting
+part of groups
 
 // There's a group for each row, and two failures share one exactly when no probe tells them apart.
 pub spec fn Groups.describes(self, probes: [Probe], link_count: Size) -> Bool {
@@ -57,13 +57,6 @@ proof fn members_add_up(links: [Int], group_of: [Size], group: Int) {
       failure => is_member(failure, group_of, group) and not earlier.has(failure),
     )
   }
-}
-
-proof fn a_split_adds_a_row(after: [Probe], before: [Probe], path: Probe, link_count: Size) {
-  require after == before + [path], splits(path, before, link_count)
-  claim row_count(after, link_count) > row_count(before, link_count)
-
-  rows_grow(after, before, link_count)
 }
 
 // One of the path's first links is in the group, and the path misses another of its members.
