@@ -5,7 +5,7 @@ import ./groups { Groups, a_cut_adds_one_row }
 import ./network { Network }
 import ./probes { Probe, routes_repeat_no_link, within_allowances }
 import ./splitting { can_be_split, splits }
-import ./table { keeps_apart, row_count, rows_grow, suspect_table, tells_apart }
+import ./table { count_rows, keeps_apart, row_count, rows_grow, tells_apart }
 
 // With the path in place of the probe at `at`, the table would have more rows, and would still tell
 // apart any two failures that `reference` does.
@@ -95,8 +95,8 @@ pub fn with_more_rows(
   // proved useless are given back.
   longer = exchange_each(probes, :lengthen, paths, reference, network)
   shorter = exchange_each(longer, :shorten, paths, reference, network)
-  rows = suspect_table(probes, network.links.size).size
-  if suspect_table(shorter, network.links.size).size > rows { shorter } else { none }
+  gains_a_row = count_rows(shorter, network.links.size) > count_rows(probes, network.links.size)
+  if gains_a_row { shorter } else { none }
 }
 
 // Gives each probe in turn the chance to be exchanged.

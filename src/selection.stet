@@ -5,7 +5,7 @@ import ./old_planner { OldPlan }
 import ./probes { Probe, hop_count, routes_repeat_no_link, within_allowances }
 import ./pruning { is_pruned, prune }
 import ./splitting { is_fully_split, leaves_no_affordable_split, split, split_with_turning }
-import ./table { can_replace, keeps_apart, row_count, rows_grow, suspect_table, tells_more_apart }
+import ./table { can_replace, count_rows, keeps_apart, row_count, rows_grow, tells_more_apart }
 
 pub fn select(network: Network, old_plan: OldPlan) -> List<Probe> {
   proved require within_allowances(old_plan.selection, network.allowances)
@@ -164,5 +164,5 @@ spec fn beats(probes: [Probe], rival: [Probe], link_count: Size) -> Bool {
 
 // Higher is better: more failures told apart, then fewer probes, and then fewer hops.
 fn rank(probes: [Probe], link_count: Size) -> (Int, Int, Int) {
-  (suspect_table(probes, link_count).size, -probes.size, -hop_count(probes))
+  (count_rows(probes, link_count), -probes.size, -hop_count(probes))
 }

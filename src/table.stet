@@ -130,6 +130,12 @@ pub fn suspect_table(probes: [Probe], link_count: Size) -> Map<Signature, List<S
   rows
 }
 
+pub fn count_rows(probes: [Probe], link_count: Size) -> Int {
+  claim result == row_count(probes, link_count)
+
+  suspect_table(probes, link_count).size
+}
+
 // `probes` can tell apart any two failures that `reference` can.
 pub spec fn keeps_apart(probes: [Probe], reference: [Probe], link_count: Int) -> Bool {
   every a in 0..=link_count {

@@ -5,6 +5,7 @@ test "links that share the same probes share a row" {
   table = suspect_table(probes, 5)
   expect table.keys() == [[0, 1], [0], [1], []]
   expect table.values() == [[0], [1, 2], [3], [4, 5]]
+  expect count_rows(probes, 5) == 4
 }
 
 test "with no probes, every link looks like no failure" {
