@@ -50,20 +50,38 @@ pub spec fn leaves_no_affordable_split(
   }
 }
 
-// Returns the affordable path that splits the most pairs, or none if none splits any. A tie goes to
-// the shorter path, then to the sender with more to spare, and then to the earlier path.
-fn best_path(probes: [Probe], paths: [Probe], spare: [Int], link_count: Size) -> Size? {
-  proved require every path in paths {
-    path.sender < spare.size and path.has_distinct_links(link_count)
-  }
+// What the stations have to pay for one more probe with.
+type Budget =
+  | spare([Int])    // each one's unspent allowance
+  | turns([Size?])  // the allowance that each could free, as `turns_needed` gives it
 
+fn Budget.can_pay(self, station: Size) -> Bool {
+  match self {
+    :spare(counts) => counts.get(station) is some(count) and count > 0
+    :turns(turns) => turns.get(station) is some(some(_))
+  }
+}
+
+// Of two equally good paths, the one whose sender has more to spare is taken, which leaves more
+// stations able to send another. Turns only show room for one more probe, so then all rank alike.
+fn Budget.priority(self, station: Size) -> Int {
+  match self {
+    :spare(counts) => counts[station]
+    :turns(_) => 0
+  }
+}
+
+// Returns the affordable path that splits the most pairs, or none if none splits any. A tie goes to
+// the shorter path, then to the sender with the higher priority, and then to the earlier path.
+fn best_path(probes: [Probe], paths: [Probe], budget: Budget, link_count: Size) -> Size? {
+  proved require every path in paths { path.has_distinct_links(link_count) }
   claim if result is some(at) {
-    at < paths.size and spare[paths[at].sender] > 0 and splits(paths[at], probes, link_count)
+    at < paths.size and budget.can_pay(paths[at].sender) and splits(paths[at], probes, link_count)
   }
 
   claim if result is none {
     every path in paths {
-      spare[path.sender] <= 0 or not splits(path, probes, link_count)
+      not budget.can_pay(path.sender) or not splits(path, probes, link_count)
     }
   }
 
@@ -72,13 +90,13 @@ fn best_path(probes: [Probe], paths: [Probe], spare: [Int], link_count: Size) ->
   for at, path in paths {
     invariant if best is none {
       best_rank.0 == 0 and every done in 0..at {
-        spare[paths[done].sender] <= 0 or not splits(paths[done], probes, link_count)
+        not budget.can_pay(paths[done].sender) or not splits(paths[done], probes, link_count)
       }
     }
 
-    if spare[path.sender] <= 0 { continue }
+    if not budget.can_pay(path.sender) { continue }
     pairs = groups.worth_of(path).pairs
-    rank = (pairs, -path.links.size, spare[path.sender])
+    rank = (pairs, -path.links.size, budget.priority(path.sender))
     if pairs > 0 and rank > best_rank {
       best = at
       best_rank = rank
@@ -86,18 +104,6 @@ fn best_path(probes: [Probe], paths: [Probe], spare: [Int], link_count: Size) ->
   }
 
   best
-}
-
-// Some station with an allowance, spent or not, has a path that would tell more failures apart.
-pub fn can_be_split(probes: [Probe], paths: [Probe], network: Network) -> Bool {
-  proved require every path in paths { path.is_possible_in(network) }
-  claim terminates
-  claim result == any path in paths {
-    network.allowances[path.sender] > 0 and splits(path, probes, network.links.size)
-  }
-
-  allowances = network.allowances.map(allowance => Int(allowance))
-  best_path(probes, paths, allowances, network.links.size) is not none
 }
 
 pub fn split(edit probes: List<Probe>, paths: [Probe], allowances: [Allowance], link_count: Size) {
@@ -114,7 +120,7 @@ pub fn split(edit probes: List<Probe>, paths: [Probe], allowances: [Allowance], 
   claim every probe in probes { (old probes).has(probe) or paths.has(probe) }
 
   var spare = spare_allowances(probes, allowances)
-  while best_path(probes, paths, spare, link_count) is some(at) {
+  while best_path(probes, paths, :spare(spare), link_count) is some(at) {
     decreases link_count + 1 - row_count(probes, link_count)
 
     spec before = probes
@@ -147,8 +153,7 @@ pub fn split_with_turning(edit probes: List<Probe>, paths: [Probe], network: Net
 
     spec before = probes
     turns = turns_needed(probes, network.allowances)
-    room = turns.map(count => if count is none { 0 } else { 1 })
-    at = best_path(probes, paths, room, network.links.size) else return
+    at = best_path(probes, paths, :turns(turns), network.links.size) else return
     make_room(edit probes, paths[at].sender, turns)
     spec turned = probes
     proof turning_keeps_the_routes(turned, before, network)
@@ -158,4 +163,21 @@ pub fn split_with_turning(edit probes: List<Probe>, paths: [Probe], network: Net
     prove tells_more_apart(probes, before, network.links.size)
     proof rows_grow(probes, before, network.links.size)
   }
+}
+
+// Some station with an allowance has a path that would tell more failures apart. The allowance may
+// be spent, since an exchange gives one probe up for another.
+pub fn can_be_split(probes: [Probe], paths: [Probe], network: Network) -> Bool {
+  proved require every path in paths { path.is_possible_in(network) }
+  claim terminates
+  claim result == any path in paths {
+    network.allowances[path.sender] > 0 and splits(path, probes, network.links.size)
+  }
+
+  var groups = Groups(probes, network.links.size)
+  for path in paths {
+    if network.allowances[path.sender] > 0 and groups.worth_of(path).pairs > 0 { return true }
+  }
+
+  false
 }
