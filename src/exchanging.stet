@@ -3,7 +3,8 @@ part proofs/exchanging
 
 import ./groups { Groups, a_cut_adds_one_row }
 import ./network { Network }
-import ./probes { Probe, routes_repeat_no_link, within_allowances }
+import ./probes { Probe, routes_repeat_no_link }
+import ./safety { is_safe }
 import ./splitting { can_be_split, splits }
 import ./table { count_rows, keeps_apart, row_count, rows_grow, tells_apart }
 
@@ -37,13 +38,6 @@ pub spec fn leaves_no_better_exchange(
   }
 }
 
-// The probes are possible and affordable, and lose none of the reference's pairs.
-pub spec fn keeps_the_rules(probes: [Probe], reference: [Probe], network: Network) -> Bool {
-  within_allowances(probes, network.allowances)
-    and keeps_apart(probes, reference, network.links.size)
-    and every probe in probes { probe.is_possible_in(network) }
-}
-
 // Which exchanges to make. More rows are always best, then more pairs told apart, and then the hops
 // decide.
 table Aim  | must_add_a_row: Bool | worth_of_a_hop: Int {
@@ -60,7 +54,7 @@ pub fn with_more_rows(
   reference: [Probe],
   network: Network,
 ) -> List<Probe>? {
-  proved require keeps_the_rules(probes, reference, network)
+  proved require is_safe(probes, reference, network)
   proved require every path in paths { path.is_possible_in(network) }
   claim terminates
   claim if result is none {
@@ -68,7 +62,7 @@ pub fn with_more_rows(
   }
 
   claim if result is some(better) {
-    keeps_the_rules(better, reference, network)
+    is_safe(better, reference, network)
       and row_count(better, network.links.size) > row_count(probes, network.links.size)
   }
 
@@ -107,10 +101,10 @@ fn exchange_each(
   reference: [Probe],
   network: Network,
 ) -> List<Probe> {
-  proved require keeps_the_rules(start, reference, network)
+  proved require is_safe(start, reference, network)
   proved require every path in paths { path.is_possible_in(network) }
   claim terminates
-  claim keeps_the_rules(result, reference, network)
+  claim is_safe(result, reference, network)
   claim if aim.must_add_a_row {
     if result == start {
       leaves_no_better_exchange(start, paths, reference, network.links.size)
@@ -127,7 +121,7 @@ fn exchange_each(
 
   var probes = copy start
   for at in 0..start.size {
-    invariant probes.size == start.size and keeps_the_rules(probes, reference, network)
+    invariant probes.size == start.size and is_safe(probes, reference, network)
     invariant if aim.must_add_a_row {
       row_count(probes, link_count) > row_count(start, link_count)
         or (probes == start and every done in 0..at {

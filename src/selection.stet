@@ -1,9 +1,18 @@
-// The new selection stage: repeated splitting and pruning, and then turning and exchanging.
-import ./exchanging { keeps_the_rules, leaves_no_better_exchange, with_more_rows }
+// The search for the new selection. It has three stages, each for when the one before is stuck:
+//
+// 1. `refine_by_splitting` adds the probes that the stations have allowance to spare for.
+// 2. `refine_by_turning` adds those that they can afford by turning others round.
+// 3. `refine_by_exchanging` gives one probe up for another.
+//
+// Each stage prunes as it goes, and returns a selection that `is_safe`. The first two lose no pair
+// that they started with, and the third only has to keep those of the old selection. Each round
+// but a stage's last adds a row to the table, which is why the search ends.
+import ./exchanging { leaves_no_better_exchange, with_more_rows }
 import ./network { Network }
 import ./old_planner { OldPlan }
 import ./probes { Probe, hop_count, routes_repeat_no_link, within_allowances }
 import ./pruning { is_pruned, prune }
+import ./safety { can_be_sent, is_safe }
 import ./splitting { is_fully_split, leaves_no_affordable_split, split, split_with_turning }
 import ./table { can_replace, count_rows, keeps_apart, row_count, rows_grow, tells_more_apart }
 
@@ -12,9 +21,7 @@ pub fn select(network: Network, old_plan: OldPlan) -> List<Probe> {
   proved require every probe in old_plan.selection { old_plan.paths.has(probe) }
   proved require every path in old_plan.paths { path.is_possible_in(network) }
   claim terminates
-  claim keeps_apart(result, old_plan.selection, network.links.size)
-  claim within_allowances(result, network.allowances)
-  claim every probe in result { probe.is_possible_in(network) }
+  claim is_safe(result, old_plan.selection, network)
   claim is_pruned(result, network.links.size)
   claim leaves_no_affordable_split(result, old_plan.paths, network.allowances, network.links.size)
   claim leaves_no_better_exchange(result, old_plan.paths, old_plan.selection, network.links.size)
@@ -23,18 +30,20 @@ pub fn select(network: Network, old_plan: OldPlan) -> List<Probe> {
   }
 
   // Neither selection beats the result, unless it loses a pair.
-  claim not beats(refine(old_plan.selection, old_plan.paths, network), result, network.links.size)
-  claim if beats(refine([], old_plan.paths, network), result, network.links.size) {
-    not keeps_apart(refine([], old_plan.paths, network), old_plan.selection, network.links.size)
+  spec from_nothing = refine_by_splitting([], old_plan.paths, network)
+  spec from_old = refine_by_splitting(old_plan.selection, old_plan.paths, network)
+  claim not beats(from_old, result, network.links.size)
+  claim if beats(from_nothing, result, network.links.size) {
+    not keeps_apart(from_nothing, old_plan.selection, network.links.size)
   }
 
   // Splitting from nothing usually does best, but it can spend an allowance that was needed to
   // tell some pair apart. Starting from the old selection can't lose a pair, so there's always an
   // answer.
   link_count = network.links.size
-  fresh = refine([], old_plan.paths, network)
-  inherited = refine(old_plan.selection, old_plan.paths, network)
-  is_safe = can_replace(fresh, old_plan.selection, link_count)
+  fresh = refine_by_splitting([], old_plan.paths, network)
+  inherited = refine_by_splitting(old_plan.selection, old_plan.paths, network)
+  keeps_old_pairs = can_replace(fresh, old_plan.selection, link_count)
 
   // A fresh selection that tells nothing more apart can't win on its number of rows.
   prove if not tells_more_apart(fresh, old_plan.selection, link_count) {
@@ -43,7 +52,7 @@ pub fn select(network: Network, old_plan: OldPlan) -> List<Probe> {
     rows_grow(inherited, fresh, link_count)
   }
 
-  is_fresh_best = is_safe and rank(fresh, link_count) >= rank(inherited, link_count)
+  is_fresh_best = keeps_old_pairs and rank(fresh, link_count) >= rank(inherited, link_count)
   best = if is_fresh_best { fresh } else { inherited }
 
   // Turning and exchanging come last, where they can only add rows. Any earlier, they could lead
@@ -58,12 +67,11 @@ pub fn select(network: Network, old_plan: OldPlan) -> List<Probe> {
 
 // Pruning frees allowance, which may pay for another split, so the two take turns until nothing
 // more can be split. That ends, because every split adds a group and pruning merges none.
-fn refine(start: [Probe], paths: [Probe], network: Network) -> List<Probe> {
-  proved require within_allowances(start, network.allowances)
+fn refine_by_splitting(start: [Probe], paths: [Probe], network: Network) -> List<Probe> {
+  proved require can_be_sent(start, network)
   proved require every path in paths { path.is_possible_in(network) }
   claim terminates
-  claim keeps_apart(result, start, network.links.size)
-  claim within_allowances(result, network.allowances)
+  claim is_safe(result, start, network)
   claim every probe in result { start.has(probe) or paths.has(probe) }
   claim is_pruned(result, network.links.size)
   claim is_fully_split(result, paths, network.allowances, network.links.size)
@@ -90,13 +98,10 @@ fn refine(start: [Probe], paths: [Probe], network: Network) -> List<Probe> {
 
 // Goes on refining a pruned selection, now with the allowance that turning probes round can free.
 fn refine_by_turning(start: [Probe], paths: [Probe], network: Network) -> List<Probe> {
-  proved require within_allowances(start, network.allowances), is_pruned(start, network.links.size)
-  proved require every probe in start { probe.is_possible_in(network) }
+  proved require can_be_sent(start, network), is_pruned(start, network.links.size)
   proved require every path in paths { path.is_possible_in(network) }
   claim terminates
-  claim keeps_apart(result, start, network.links.size)
-  claim within_allowances(result, network.allowances)
-  claim every probe in result { probe.is_possible_in(network) }
+  claim is_safe(result, start, network)
   claim is_pruned(result, network.links.size)
   claim leaves_no_affordable_split(result, paths, network.allowances, network.links.size)
   claim result == start or tells_more_apart(result, start, network.links.size)
@@ -106,10 +111,7 @@ fn refine_by_turning(start: [Probe], paths: [Probe], network: Network) -> List<P
     decreases network.links.size + 1 - row_count(probes, network.links.size)
 
     // Each round starts as the first one did. Without these, the proof takes a long search.
-    invariant keeps_apart(probes, start, network.links.size)
-    invariant within_allowances(probes, network.allowances)
-      and is_pruned(probes, network.links.size)
-    invariant every probe in probes { probe.is_possible_in(network) }
+    invariant is_safe(probes, start, network) and is_pruned(probes, network.links.size)
     invariant probes == start or tells_more_apart(probes, start, network.links.size)
 
     spec before = probes
@@ -129,11 +131,11 @@ fn refine_by_exchanging(
   reference: [Probe],
   network: Network,
 ) -> List<Probe> {
-  proved require keeps_the_rules(start, reference, network), is_pruned(start, network.links.size)
+  proved require is_safe(start, reference, network), is_pruned(start, network.links.size)
   proved require leaves_no_affordable_split(start, paths, network.allowances, network.links.size)
   proved require every path in paths { path.is_possible_in(network) }
   claim terminates
-  claim keeps_the_rules(result, reference, network)
+  claim is_safe(result, reference, network)
   claim is_pruned(result, network.links.size)
   claim leaves_no_affordable_split(result, paths, network.allowances, network.links.size)
   claim leaves_no_better_exchange(result, paths, reference, network.links.size)

@@ -126,11 +126,12 @@ test "a chain of seven links needs four probes where the old module used seven" 
 test "a pair that the old selection told apart isn't traded for other pairs" {
   network = network_of([1, 0, 0], [(0, 1), (1, 2), (2, 3)])
   old_plan = old_planner.run(network)
-  expect refine([], old_plan.paths, network) == [probe(0, 2, [0, 1])]
+  expect refine_by_splitting([], old_plan.paths, network) == [probe(0, 2, [0, 1])]
   expect select(network, old_plan) == [probe(0, 1, [0])]
 }
 
 test "allowance that pruning frees is spent on another split" {
   paths = [probe(0, 1, [0]), probe(1, 0, [0]), probe(1, 0, [1])]
-  expect refine(paths[..2], paths, network_of([1, 1], [(0, 1), (0, 1)])) == [paths[0], paths[2]]
+  expect refine_by_splitting(paths[..2], paths, network_of([1, 1], [(0, 1), (0, 1)]))
+    == [paths[0], paths[2]]
 }

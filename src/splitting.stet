@@ -2,6 +2,7 @@
 import ./groups { Groups }
 import ./network { Allowance, Network }
 import ./probes { Probe, spare_allowances, within_allowances }
+import ./safety { can_be_sent, is_safe }
 import ./table { keeps_apart, row_count, rows_grow, tells_apart, tells_more_apart }
 import ./turning {
   can_afford_another, make_room, turning_keeps_the_routes, turning_tells_the_same_apart,
@@ -132,21 +133,18 @@ pub fn split(edit probes: List<Probe>, paths: [Probe], allowances: [Allowance], 
 
 // Like `split`, but a station may also pay for a probe by having others turned round.
 pub fn split_with_turning(edit probes: List<Probe>, paths: [Probe], network: Network) {
-  proved require within_allowances(probes, network.allowances)
-  proved require every probe in probes { probe.is_possible_in(network) }
+  proved require can_be_sent(probes, network)
   proved require every path in paths { path.is_possible_in(network) }
   claim terminates
-  claim within_allowances(probes, network.allowances)
-  claim every probe in probes { probe.is_possible_in(network) }
+  claim is_safe(probes, old probes, network)
   claim leaves_no_affordable_split(probes, paths, network.allowances, network.links.size)
-  claim keeps_apart(probes, old probes, network.links.size)
   claim probes == old probes
     or (probes.size > (old probes).size
       and tells_more_apart(probes, old probes, network.links.size))
 
   loop {
     decreases network.links.size + 1 - row_count(probes, network.links.size)
-    invariant keeps_apart(probes, old probes, network.links.size)
+    invariant is_safe(probes, old probes, network)
     invariant probes == old probes
       or (probes.size > (old probes).size
         and tells_more_apart(probes, old probes, network.links.size))
