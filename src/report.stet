@@ -1,8 +1,9 @@
 // Writes a plan's probe list, table of suspects and both costs, or a night's diagnosis, as text.
-import json
 import unicode
 import ./findings { Findings, State }
+import ./labels { label, row_suspects }
 import ./network { Network }
+import ./probe_list
 import ./probes { Probe, has_no_repeats, hop_count }
 import ./table { Signature, row_count, signature_of, suspect_table, tells_apart }
 import ./turning { is_turning_of, turning_crosses_the_same_links }
@@ -13,14 +14,14 @@ pub fn write(network: Network, old_selection: [Probe], selection: [Probe], sent:
   // The table refers to probes by their numbers, so both have to use this one order.
   proved require is_turning_of(sent, in_listed_order(selection))
   claim result
-    == probe_list(network, sent, 0)
+    == probe_list.write(network, sent, 0)
       + "\n"
       + suspects(network, in_listed_order(selection))
       + "\n"
       + costs(network, old_selection, selection)
 
   sections = [
-    probe_list(network, sent, 0),
+    probe_list.write(network, sent, 0),
     suspects(network, in_listed_order(selection)),
     costs(network, old_selection, selection),
   ]
@@ -32,36 +33,6 @@ pub fn in_listed_order(probes: [Probe]) -> List<Probe> {
   claim is_permutation(result, probes)
 
   probes.sorted_by(probe => (probe.sender, probe.receiver))
-}
-
-// The numbers go on from those of `earlier` other probes.
-fn probe_list(network: Network, probes: [Probe], earlier: Size) -> Text {
-  claim result == unicode.format_table(probe_cells(network, probes, earlier), [])
-
-  unicode.format_table(probe_cells(network, probes, earlier), [])
-}
-
-fn probe_cells(network: Network, probes: [Probe], earlier: Size) -> List<List<Text>> {
-  // Below the header, each probe has one line, and their numbers count from `earlier + 1`.
-  claim result.size == probes.size + 1
-  claim every number in 1..=probes.size {
-    probe = probes[number - 1]
-    result[number] is [digits, sender, receiver, links]
-      and parsed_int(digits) == earlier + number
-      and sender == label(network.places[probe.sender])
-      and receiver == label(network.places[probe.receiver])
-      and links == probe.links.map(link => label(network.links[link].name)).join(", ")
-  }
-
-  var rows: List<List<Text>> = [["probe", "sender", "receiver", "links"]]
-  for at, probe in probes {
-    sender = label(network.places[probe.sender])
-    receiver = label(network.places[probe.receiver])
-    links = probe.links.map(link => label(network.links[link].name))
-    rows.push(["{earlier + at + 1}", sender, receiver, links.join(", ")])
-  }
-
-  rows
 }
 
 // `failed` has the probes' numbers as the list prints them.
@@ -145,17 +116,6 @@ fn Row.line(self, network: Network) -> Text {
   "{failed} -> {row_suspects(network, @failures)}\n"
 }
 
-// What follows the table's arrow.
-fn row_suspects(network: Network, failures: [Size]) -> Text {
-  claim result
-    == (if failures.size > 1 { "ambiguous: " } else { "" })
-      + failures.map(failure => failure_label(network, failure)).join(", ")
-
-  warning = if failures.size > 1 { "ambiguous: " } else { "" }
-  names = failures.map(failure => failure_label(network, failure))
-  "{warning}{names.join(", ")}"
-}
-
 fn costs(network: Network, old_selection: [Probe], selection: [Probe]) -> Text {
   header: List<Text> = ["cost", "probes", "hops", "links pinpointed"]
   old_row = cost_row("old", old_selection, network.links.size)
@@ -182,7 +142,7 @@ pub fn write_diagnosis(network: Network, findings: Findings) -> Text {
 
 // Returns what comes after a diagnosis, for a sheet with this many probes.
 pub fn write_follow_ups(network: Network, follow_ups: [Probe], sheet_size: Size) -> Text {
-  if follow_ups.is_empty() { "" } else { "\n" + probe_list(network, follow_ups, sheet_size) }
+  if follow_ups.is_empty() { "" } else { "\n" + probe_list.write(network, follow_ups, sheet_size) }
 }
 
 fn links_that_are(wanted: State, states: [State], network: Network) -> List<Text> {
@@ -200,45 +160,4 @@ fn links_that_are(wanted: State, states: [State], network: Network) -> List<Text
 
 fn list_line(title: Str, items: [Text]) -> Text {
   if items.is_empty() { "" } else { "{title}: {items.join(", ")}\n" }
-}
-
-fn failure_label(network: Network, failure: Size) -> Text {
-  claim if failure < network.links.size { result == label(network.links[failure].name) }
-
-  // Whatever a link is named, its failure is never printed as no failure.
-  claim (result == "no failure") == (failure == network.links.size)
-
-  if failure == network.links.size { "no failure" } else { label(network.links[failure].name) }
-}
-
-fn is_separator(char: Char) -> Bool { char.is_space() or char is ',' | ':' | '"' }
-
-spec fn is_one_word(text: [u8]) -> Bool {
-  every byte in text { byte is not (' ' | ',' | ':' | '"') }
-}
-
-proof fn an_ascii_byte_is_a_char(text: Str, at: Int) {
-  require 0 <= at < text.size, text[at] < 128
-  claim utf8_chars(text).has(Int(text[at]))
-
-  utf8_chars_cut(text, at)
-}
-
-// Quotes a name that could be read as two names, or as the report's own words.
-fn label(name: Str) -> Text {
-  // It's the name itself, with nothing that separates the report's parts, or its JSON string.
-  claim (result == name and is_one_word(result))
-    or (json.is_one_quoted_string(result) and json.text_at(result, 0) == name.bytes)
-
-  prove every at, byte in name.bytes {
-    if byte < 128 { utf8_chars(name).has(Int(byte)) }
-  } by {
-    an_ascii_byte_is_a_char(name, at)
-  }
-
-  if name.char_list().any(is_separator) { json.quote(name) } else { name }
-}
-
-pub proof fn different_names_are_printed_differently(a: Str, b: Str) {
-  claim if a != b { label(a) != label(b) }
 }

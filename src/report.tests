@@ -39,23 +39,6 @@ test "a name can't be mistaken for two names, or for no failure" {
     .ends_with(`ambiguous: "a,b", "no failure", Ñuble-1, no failure` + "\n")
 }
 
-test "any kind of space puts a name in quotes" {
-  name = "no{each('\u{a0}', '\u{2003}', '\u{3000}')}failure"
-  expect label(name) == "\"{name}\""
-}
-
-// The probe list goes through format_table, which drops some characters, and the suspects don't.
-test "the probe list keeps every character that a name may have" {
-  var name = ""
-  for code in 0..=0x10ffff {
-    if Char.of(u32(code)) is some(char) and not char.is_unsafe_to_print() { name.push_char(char) }
-  }
-
-  var network = network_of([1, 0], [(0, 1)])
-  network.links[0].name = name
-  expect probe_list(network, [probe(0, 1, [0])], 0).ends_with("  {label(name)}\n")
-}
-
 test "a diagnosis has its lines in order, with names quoted as in the table" {
   var network = network_of([0, 0], List.filled(5, (0, 1)))
   network.links[3].name = "no row"
