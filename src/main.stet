@@ -7,6 +7,7 @@ import glue
 import io
 import json
 import tasks
+import ./diagnosis
 import ./excusing { Refusal }
 import ./findings { Findings }
 import ./follow_ups
@@ -181,8 +182,8 @@ fn diagnosis_for(network: Network, sheet_source: [u8], excused: Size?, as_sheet:
         == if as_sheet {
           sheet.write(network, proposed)
         } else {
-          report.write_diagnosis(network, Findings(entries, network.links.size))
-            + report.write_follow_ups(network, proposed, entries.size)
+          diagnosis.write(network, Findings(entries, network.links.size))
+            + diagnosis.write_follow_ups(network, proposed, entries.size)
         }
   }
 
@@ -190,6 +191,5 @@ fn diagnosis_for(network: Network, sheet_source: [u8], excused: Size?, as_sheet:
   findings = Findings(entries, network.links.size)
   proposed = follow_ups.propose(network, entries, findings.states, excused)
   if as_sheet { return sheet.write(network, proposed) }
-  report.write_diagnosis(network, findings)
-    + report.write_follow_ups(network, proposed, entries.size)
+  diagnosis.write(network, findings) + diagnosis.write_follow_ups(network, proposed, entries.size)
 }

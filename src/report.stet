@@ -1,7 +1,8 @@
-// Writes a plan's probe list, table of suspects and both costs, or a night's diagnosis, as text.
+// Writes a plan's report as text: the probe list, the table of suspects and both costs.
+part proofs/report
+
 import unicode
-import ./findings { Findings, State }
-import ./labels { label, row_suspects }
+import ./labels { row_suspects }
 import ./network { Network }
 import ./probe_list
 import ./probes { Probe, has_no_repeats, hop_count }
@@ -45,11 +46,6 @@ spec fn are_failed_by(numbers: [Int], probes: [Probe], failure: Int) -> Bool {
   }
 }
 
-proof fn numbering_keeps_the_probes(signature: Signature, probes: [Probe], failure: Int) {
-  require signature == signature_of(probes, failure)
-  claim are_failed_by(signature.map(at => at + 1), probes, failure)
-}
-
 fn numbered_rows(probes: [Probe], link_count: Size) -> List<Row> {
   claim every failure in 0..=link_count {
     any row in result { row.failures.has(failure) }
@@ -78,16 +74,6 @@ fn numbered_rows(probes: [Probe], link_count: Size) -> List<Row> {
   }
 
   entries.map(entry => Row { failed: entry.key.map(at => at + 1), failures: entry.value })
-}
-
-// The table that `write` prints is just as right for the probes that it lists.
-pub proof fn the_table_fits_turned_probes(sent: [Probe], listed: [Probe], link_count: Size) {
-  require is_turning_of(sent, listed)
-  claim every row in numbered_rows(listed, link_count) {
-    every failure in row.failures { are_failed_by(row.failed, sent, failure) }
-  }
-
-  turning_crosses_the_same_links(sent, listed)
 }
 
 const table_header = "failed probes -> suspect links\n"
@@ -127,37 +113,4 @@ fn cost_row(title: Str, probes: [Probe], link_count: Size) -> List<Text> {
   rows = suspect_table(probes, link_count)
   pinpointed = rows.count((failed, failures) => not failed.is_empty() and failures.size == 1)
   [title, "{probes.size}", "{hop_count(probes)}", "{pinpointed} of {link_count}"]
-}
-
-pub fn write_diagnosis(network: Network, findings: Findings) -> Text {
-  Findings { states, strays, single_failures } = findings
-  row = if single_failures.is_empty() { "no row" } else { row_suspects(network, single_failures) }
-  "up: {states.count(state => state == :up)} of {states.size}\n"
-    + list_line("down", links_that_are(:down, states, network))
-    + list_line("suspect", links_that_are(:suspect, states, network))
-    + list_line("unchecked", links_that_are(:unchecked, states, network))
-    + list_line("stray", strays.map(at => "{at + 1}"))
-    + "table: {row}\n"
-}
-
-// Returns what comes after a diagnosis, for a sheet with this many probes.
-pub fn write_follow_ups(network: Network, follow_ups: [Probe], sheet_size: Size) -> Text {
-  if follow_ups.is_empty() { "" } else { "\n" + probe_list.write(network, follow_ups, sheet_size) }
-}
-
-fn links_that_are(wanted: State, states: [State], network: Network) -> List<Text> {
-  claim result == range_list(0, states.size)
-    .filter(link => states[link] == wanted)
-    .map(link => label(network.links[link].name))
-
-  var labels = List<Text>()
-  for link, state in states {
-    if state == wanted { labels.push(label(network.links[link].name)) }
-  }
-
-  labels
-}
-
-fn list_line(title: Str, items: [Text]) -> Text {
-  if items.is_empty() { "" } else { "{title}: {items.join(", ")}\n" }
 }
