@@ -2,7 +2,7 @@
 import ./exchanging { leaves_no_better_exchange }
 import ./network { Network }
 import ./old_planner { OldPlanner }
-import ./probes { Probe, within_allowances }
+import ./probes { Probe, is_watched, within_allowances }
 import ./pruning { is_pruned }
 import ./selection { select }
 import ./splitting { leaves_no_affordable_split }
@@ -70,8 +70,4 @@ pub fn Plan.new(network: Network) -> Plan {
   prove not is_watched(selection, no_failure) and not is_watched(old_plan.selection, no_failure)
 
   Plan { old_selection: old_plan.selection, selection }
-}
-
-spec fn is_watched(probes: [Probe], link: Int) -> Bool {
-  any probe in probes { probe.crosses(link) }
 }

@@ -8,6 +8,10 @@ pub spec fn Probe.crosses(self, link: Int) -> Bool {
   any own in @links { own == link }
 }
 
+pub spec fn is_watched(probes: [Probe], link: Int) -> Bool {
+  any probe in probes { probe.crosses(link) }
+}
+
 pub spec fn Probe.is_reverse_of(self, other: Probe) -> Bool {
   @sender == other.receiver and @receiver == other.sender and @links == other.links.reversed()
 }
