@@ -67,6 +67,11 @@ fn main() -> u8 {
       or (last diagnosis_for returned text and output == text)
   }
 
+  // Standard input is read for at most one of the inputs.
+  claim before io.reader_or_stdin(path) {
+    path is not none or every io.reader_or_stdin(earlier) returned _ { earlier is not none }
+  }
+
   claim io.write_stdout.calls.size <= 1
   claim never uses Stdout except [io.write_stdout, cli.read, cli.report]
 
@@ -119,6 +124,12 @@ fn main() -> u8 {
 // cli keeps only an option's last value. Its `reject_repeats` would refuse --sheet twice as well,
 // and with a List, the help would say that an option can be repeated. So uses are counted here.
 fn read_options() -> Options {
+  // The sheet and the network aren't both standard input. As a `where` on Options, this would be
+  // reported ahead of a repeated --results.
+  claim if succeeds and result.results is some(sheet_file) {
+    sheet_file.path() is not none or result.network.path() is not none
+  }
+
   options = cli.read<Options>("probes")
   arguments = Env.args()
   end = arguments.find_where(argument => argument == "--") else arguments.size
