@@ -3,8 +3,8 @@
 ## Rules that must always hold
 README.md and the scripts in test/ cite these by number. "No failure" counts as one of the failures.
 
-1. Any two failures that the old selection could tell apart can still be told apart. So a failed link
-   that it would have noticed is still noticed.
+1. Any two failures that the old selection could tell apart can still be told apart. So a failed
+   link that it would have noticed is still noticed.
 2. No station is given more probes than its allowance. A turned probe counts against its new sender,
    and a follow-up counts along with every probe on the sheet. `--excuse` is refused if a receiver
    would go over.
@@ -15,9 +15,9 @@ README.md and the scripts in test/ cite these by number. "No failure" counts as 
 5. No probe is wasted: without any one of them, two failures would look alike that now don't.
 6. The new selection never has more probes than the old one unless it tells more failures apart.
 7. Failures are left ambiguous only if no station that can afford another probe has a path that
-   splits them. A station can afford another if, with some or none of the plan's probes turned round,
-   it could send one more and leave every station within its allowance. A probe is turned round when
-   its receiver sends it instead, over the same links in reverse order.
+   splits them. A station can afford another if, with some or none of the plan's probes turned
+   round, it could send one more and leave every station within its allowance. A probe is turned
+   round when its receiver sends it instead, over the same links in reverse order.
 8. No station could add a row to the table by exchanging one of its probes for another of its paths,
    unless that would break rule 1.
 9. No two links, and no two places, in an accepted network have the same name. Two names are the
@@ -26,8 +26,8 @@ README.md and the scripts in test/ cite these by number. "No failure" counts as 
 10. However many links have failed, and even if one probe was lost by chance, a link that's called
     down really is down. A failed link is never counted as up. This assumes that no link fails or
     recovers between the sheet's probes, and that each line was sent separately.
-11. An excused station sends no probe and no follow-up. Only its own probes are turned round, and the
-    report's table and both costs are exactly as they are without `--excuse`.
+11. An excused station sends no probe and no follow-up. Only its own probes are turned round, and
+    the report's table and both costs are exactly as they are without `--excuse`.
 12. No sheet that the command line names is silently ignored.
 13. A message about a wrong sheet names only the first wrong line.
 
