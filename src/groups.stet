@@ -98,6 +98,8 @@ pub fn Groups.worth_of(edit self, path: Probe) -> Worth {
 
     // Each group is counted at the first of its links.
     invariant pairs >= 0
+
+    // It adds pairs only if the path misses another of its members.
     invariant (pairs > 0) == any done in 0..hop {
       misses_a_member(path, @group_of, @group_of[path.links[done]])
     }

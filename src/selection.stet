@@ -10,7 +10,7 @@
 import ./exchanging { leaves_no_better_exchange, with_more_rows }
 import ./network { Network }
 import ./old_planner { OldPlan }
-import ./probes { Probe, hop_count, routes_repeat_no_link, within_allowances }
+import ./probes { Probe, hop_count, within_allowances }
 import ./pruning { is_pruned, prune }
 import ./safety { can_be_sent, is_safe }
 import ./splitting { is_fully_split, leaves_no_affordable_split, split, split_with_turning }
@@ -76,10 +76,6 @@ fn refine_by_splitting(start: [Probe], paths: [Probe], network: Network) -> List
   claim is_pruned(result, network.links.size)
   claim is_fully_split(result, paths, network.allowances, network.links.size)
   claim if result.size > start.size { tells_more_apart(result, start, network.links.size) }
-
-  prove every path in paths { path.has_distinct_links(network.links.size) } by {
-    routes_repeat_no_link(path, network)
-  }
 
   var probes = copy start
   loop {

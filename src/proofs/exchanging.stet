@@ -31,6 +31,8 @@ proof fn a_lost_pair_would_add_a_row(
 
   others = probes[..at] + probes[at + 1..]
   a_cut_adds_one_row(with_reference, others + reference, path, link_count)
+
+  // With the reference added, a pair is told apart if either of the two tells it apart.
   prove every a: Int {
     every b: Int {
       tells_apart(others + reference + [path], a, b)
