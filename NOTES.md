@@ -1,7 +1,8 @@
 # Notes
 
 ## Rules that must always hold
-README.md and the scripts in test/ cite these by number. "No failure" counts as one of the failures.
+README.md, src/safety.stet and the scripts in test/ cite these by number. "No failure" counts as one
+of the failures.
 
 1. Any two failures that the old selection could tell apart can still be told apart. So a failed
    link that it would have noticed is still noticed.
